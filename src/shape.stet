@@ -1,0 +1,61 @@
+// The shape of a mirror, and its score.
+import arrays
+
+pub const ring_count = 7
+
+// A number for each ring, from the center out to the edge.
+pub type Rings = [Int; ring_count]
+
+pub type Score = Int where 0 <= it <= 100
+
+// The unevenness that scores 50. One ring that's a single unit out scores 98.
+const half_score_unevenness = 400
+
+pub spec fn is_level(heights: Rings) -> Bool {
+  every ring in 0..ring_count { heights[ring] == heights[0] }
+}
+
+// Whether one profile is the other with every ring raised or lowered equally.
+pub spec fn is_same_shape(a: Rings, b: Rings) -> Bool {
+  every ring in 0..ring_count { a[ring] - a[0] == b[ring] - b[0] }
+}
+
+// Glass can't be put back, so the lowest ring is the level that the others have to come down to.
+pub fn above_lowest(heights: Rings) -> Rings {
+  claim is_same_shape(result, heights)
+  claim every ring in 0..ring_count { result[ring] >= 0 }
+  claim any ring in 0..ring_count { result[ring] == 0 }
+
+  var lowest = heights[0]
+  for height in heights { lowest = min(lowest, height) }
+  arrays.map(heights, height => height - lowest)
+}
+
+// Adds up the squared difference in height of every pair of rings.
+fn unevenness(heights: Rings) -> Int {
+  claim result >= 0 and (result == 0) == is_level(heights)
+
+  var total = 0
+  for outer in 1..ring_count {
+    invariant total >= 0
+    invariant (total == 0) == every ring in 0..outer { heights[ring] == heights[0] }
+
+    total += heights[..outer].sum(inner => (heights[outer] - inner) * (heights[outer] - inner))
+  }
+
+  total
+}
+
+// Heights are measured from the ideal curve, so a level profile is a perfect mirror.
+pub fn score(heights: Rings) -> Score {
+  claim (result == 100) == is_level(heights)
+
+  100 * half_score_unevenness / (half_score_unevenness + unevenness(above_lowest(heights)))
+}
+
+pub proof fn score_measures_shape_alone(a: Rings, b: Rings) {
+  require is_same_shape(a, b)
+
+  claim score(a) == score(b)
+  prove above_lowest(a) == above_lowest(b)
+}

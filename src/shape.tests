@@ -1,0 +1,26 @@
+expect above_lowest([3, -2, 0, 5, -2, 1, 0]) == [5, 0, 2, 7, 0, 3, 2]
+
+expect score([0; ring_count]) == 100
+expect score([-30; ring_count]) == 100
+expect score([0, 0, 0, 1, 0, 0, 0]) == 98
+expect score([0, 0, 0, 0, 0, 0, -1]) == 98
+expect score([0, 0, 4, 8, 2, 0, 0]) == 50
+expect score([999, 0, 0, 0, 0, 0, 0]) == 0
+
+test "lowering every ring equally leaves the score as it was" (
+  heights: [i8; ring_count],
+  depth: u8,
+) {
+  expect score(arrays.map(heights, height => Int(height) - depth))
+    == score(arrays.map(heights, height => Int(height)))
+}
+
+test "a taller hill scores less, wherever it is" {
+  ring = each(0..ring_count)
+  var heights = [0; ring_count]
+  for _ in 0..12 {
+    before = score(heights)
+    heights[ring] += 1
+    expect score(heights) < before
+  }
+}
