@@ -13,4 +13,4 @@ None blocks play. SPEC.md gives no numbers, so the rings, strokes, evenings and 
    exact curve scores 100.
 5. I get all my turns and no more, and once the mirror is finished nothing changes it.
 6. I don't see the true profile or its score until I've finished.
-7. Every mirror that I'm handed needs work, and can be made perfect in the time that I have.
+7. Every mirror that I'm handed needs work, and eight steady strokes can make it perfect.
