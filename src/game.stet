@@ -1,0 +1,125 @@
+// One mirror's evenings before the star party. The true shape is private to this module, so the
+// screen can only show what a test would, until the game is finished.
+import arrays
+import random { Rng }
+import ./blank
+import ./mirror { Mirror }
+import ./shape { Rings, Score, ring_count }
+import ./stroke { Grip, Stroke }
+
+pub const evening_count = 3
+pub const turns_per_evening = 4
+pub const turn_count = evening_count * turns_per_evening
+
+// The same number always gives the same mirror, and the same luck.
+pub type MirrorNumber = u32
+
+pub type Move = polish(Stroke) | cool | finish
+
+// All that a hand on the glass can tell.
+pub type Warmth = cold | warm | hot
+
+// The swelling at which a ring feels hot.
+const hot_swelling = 4
+
+pub data Outcome {
+  score: Score,
+  starting_score: Score,
+  profile: Rings,
+  starting_profile: Rings,
+  // One for each stroke, in order.
+  grips: List<Grip>,
+}
+
+pub type Game {
+  pub readonly number: MirrorNumber,
+  // One for each turn that's been used. It's none if the mirror was left to cool.
+  pub readonly turns: List<Stroke?> = [],
+  pub readonly is_finished: Bool = false,
+  pub readonly last_cold_readings: Rings,
+  mirror: Mirror,
+  starting_surface: Rings,
+  grips: List<Grip> = [],
+  luck: Rng,
+}
+  claim @turns.size < 12 or (@turns.size == 12 and @is_finished)
+
+pub fn Game.new(number: MirrorNumber) -> Game {
+  claim result.turns.is_empty() and not result.is_finished
+
+  var luck = random.new(number)
+  starting_surface = blank.surface(edit luck)
+  mirror = Mirror(starting_surface)
+  Game { number, last_cold_readings: mirror.readings(), mirror, starting_surface, luck }
+}
+
+pub fn Game.readings(self) -> Rings {
+  claim if @is_cold() { shape.is_same_shape(result, @mirror.surface) }
+
+  @mirror.readings()
+}
+
+pub fn Game.is_cold(self) -> Bool { @mirror.is_cold() }
+
+pub fn Game.warmth(self) -> [Warmth; ring_count] {
+  arrays.map(@mirror.heat, swelling => {
+    if swelling == 0 { Warmth.cold } else if swelling < hot_swelling { :warm } else { :hot }
+  })
+}
+
+pub fn Game.play(edit self, move: Move) {
+  // No move puts glass back, and only a stroke takes it off.
+  claim every ring in 0..ring_count { @mirror.surface[ring] <= (old @mirror.surface)[ring] }
+  claim if move is not :polish(_) { @mirror.surface == old @mirror.surface }
+  claim if move is :polish(chosen) and (old self).is_cold() and not old @is_finished {
+    every ring in 0..ring_count {
+      @mirror.surface[ring] == (old @mirror.surface)[ring] - chosen.wear[ring]
+    }
+  }
+
+  // A stroke or a rest takes one turn, and only the last turn or the player ends the game.
+  claim if old @is_finished {
+    identical(self, old self)
+  } else if move is :finish {
+    @is_finished and @turns == old @turns
+  } else {
+    @turns.size == old @turns.size + 1 and @is_finished == (@turns.size == 12)
+  }
+
+  if @is_finished { return }
+  match move {
+    :polish(chosen) => {
+      @grips.push(@mirror.polish(chosen, Grip.all[@luck.below(Grip.all.size)]))
+      @turns.push(chosen)
+    }
+    :cool => {
+      @mirror.rest()
+      @turns.push(none)
+    }
+    :finish => {
+      @is_finished = true
+      return
+    }
+  }
+
+  @is_finished = @turns.size == turn_count
+  if @turns.size % turns_per_evening == 0 { @mirror.rest_overnight() }
+  if @mirror.is_cold() { @last_cold_readings = @mirror.readings() }
+}
+
+pub fn Game.outcome(self) -> Outcome? {
+  claim (result is not none) == @is_finished
+  claim if result is some(revealed) {
+    shape.is_same_shape(revealed.profile, @mirror.surface)
+      and revealed.score == shape.score(@mirror.surface)
+  }
+
+  if not @is_finished { return none }
+  Outcome {
+    score: shape.score(@mirror.surface),
+    starting_score: shape.score(@starting_surface),
+    profile: shape.above_lowest(@mirror.surface),
+    starting_profile: shape.above_lowest(@starting_surface),
+    grips: @grips,
+  }
+}

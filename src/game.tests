@@ -1,0 +1,102 @@
+fn after(number: MirrorNumber, moves: [Move]) -> Game {
+  var game = Game(number)
+  for move in moves { game.play(move) }
+  game
+}
+
+fn Game.final_score(self) -> Score { @outcome()?.score else panic("it isn't finished") }
+
+test "the twelfth turn ends the game" {
+  var game = after(1, List.filled(11, Move.cool))
+  expect game.outcome() is none
+  game.play(:polish(:short))
+  expect game.outcome() is not none
+}
+
+test "the mirror stays warm through an evening, and cools overnight" {
+  var game = Game(1)
+  first_readings = game.readings()
+  for _ in 0..3 {
+    game.play(:polish(:center_rub))
+    expect not game.is_cold() and game.last_cold_readings == first_readings
+  }
+
+  expect game.warmth() == [:hot, :hot, :warm, :cold, :cold, :cold, :cold]
+  game.play(:polish(:center_rub))
+  expect game.is_cold() and game.last_cold_readings == shape.above_lowest(game.mirror.surface)
+}
+
+test "a warm mirror scores the same as it would once cooled" (
+  number: MirrorNumber,
+  chosen: Stroke,
+) {
+  expect after(number, [:polish(chosen), :finish]).final_score()
+    == after(number, [:polish(chosen), :cool, :finish]).final_score()
+}
+
+test "the outcome accounts for every unit of glass" (number: MirrorNumber, turns: List<Stroke?>) {
+  var game = Game(number), expected = game.readings()
+  for turn in turns {
+    game.play(if turn is some(chosen) { :polish(chosen) } else { :cool })
+  }
+
+  game.play(:finish)
+  revealed = game.outcome() else panic("it isn't finished")
+  expect revealed.starting_profile == expected and revealed.starting_score == shape.score(expected)
+  expect game.turns == turns.first_items(12)
+
+  strokes = game.turns.filter_map(turn => turn)
+  expect revealed.grips.size == strokes.size
+  for index, chosen in strokes {
+    for ring, units in chosen.cut(revealed.grips[index]) { expected[ring] -= units }
+  }
+
+  expect revealed.profile == shape.above_lowest(expected)
+}
+
+test "a mirror's number decides its luck, and every grip comes up" {
+  moves = List.filled(12, Move.polish(:short))
+  expect after(7, moves).grips == after(7, moves).grips
+  expect after(7, moves).grips != after(8, moves).grips
+  expect after(7, moves).grips.has(each(Grip.all))
+}
+
+// The players below keep the game honest as a game: heat has to matter, and skill has to pay.
+
+fn minus_wear(heights: Rings, chosen: Stroke) -> Rings {
+  arrays.filled_by(ring => heights[ring] - chosen.wear[ring])
+}
+
+fn best_move(heights: Rings) -> Move {
+  best = Stroke.all.max_by(chosen => shape.score(minus_wear(heights, chosen))) else return :cool
+  if shape.score(minus_wear(heights, best)) > shape.score(heights) { :polish(best) } else { :cool }
+}
+
+type Player = trusts_every_test | always_waits | keeps_count
+
+fn average_score(player: Player) -> Int {
+  var total = 0
+  for number in 1..=100 {
+    var game = Game(MirrorNumber(number)), believed = game.readings()
+    while not game.is_finished {
+      if game.is_cold() or player is :trusts_every_test { believed = game.readings() }
+      move = if player is :always_waits and not game.is_cold() {
+        Move.cool
+      } else {
+        best_move(believed)
+      }
+
+      if move is :polish(chosen) { believed = minus_wear(believed, chosen) }
+      game.play(move)
+    }
+
+    total += game.final_score()
+  }
+
+  total / 100
+}
+
+test "waiting beats trusting a warm test, and keeping count beats both" {
+  expect average_score(:trusts_every_test) + 10 <= average_score(:always_waits)
+  expect average_score(:always_waits) + 5 <= average_score(:keeps_count)
+}
