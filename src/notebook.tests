@@ -1,0 +1,28 @@
+test "the notes list this evening's turns" {
+  var current = Game(1), frame = Frame.new((22, 5))
+  for _ in 0..4 { current.play(:polish(:center_rub)) }
+  current.play(:polish(:chordal))
+  current.play(:cool)
+  draw(edit frame, 0, 0, current)
+  expect frame.text().lines() == [
+    "Tonight's notes",
+    " 7 pm  Chordal stroke",
+    " 8 pm  Let it cool",
+    " 9 pm  your move",
+    "10 pm",
+  ]
+}
+
+const hill: Rings = [0, 0, 2, 4, 1, 0, 0]
+
+expect advice(0, true, hill).starts_with("Pick a stroke")
+expect advice(1, false, hill).starts_with("Warm rings")
+expect advice(2, true, hill).starts_with("Cold again")
+expect advice(3, false, hill).starts_with("The last turn tonight")
+expect advice(4, true, hill).starts_with("It cooled overnight")
+expect advice(11, true, hill).starts_with("The last turn.")
+
+test "level readings are only trusted if the mirror is cold" {
+  expect advice(10, true, [0; 7]).starts_with("Dead level")
+  expect advice(10, false, [0; 7]).starts_with("Warm rings")
+}

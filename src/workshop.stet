@@ -1,0 +1,64 @@
+// The screen between turns: the latest test, and the strokes to choose from.
+import arrays
+import extra/tui { Frame, Style }
+import ./chart { faint }
+import ./game { Game, Warmth }
+import ./notebook
+import ./stroke { Stroke }
+
+const strokes_row = chart.height + 4
+
+// The marks say the same as the colors, for terminals and eyes that can't tell those apart.
+table warmth_look(warmth: Warmth) -> (Str, Style) {
+  :cold => ("·", Style { color: :cyan })
+  :warm => ("~", Style { color: :yellow })
+  :hot  => ("~~~", Style { color: :red })
+}
+
+pub fn draw(edit frame: Frame, current: Game) {
+  draw_test(edit frame, current)
+  draw_strokes(edit frame, strokes_row)
+  notebook.draw(edit frame, chart.width + 3, strokes_row + 2, current)
+  advice = notebook.advice(current.turns.size, current.is_cold(), current.readings())
+  frame.put(0, strokes_row + Stroke.all.size + 1, advice, Style { italic: true })
+}
+
+fn draw_test(edit frame: Frame, current: Game) {
+  looks = arrays.map(current.warmth(), warmth => warmth_look(warmth))
+  chart.draw_bars(edit frame, 0, current.readings(), arrays.map(looks, look => look.1))
+  if current.is_cold() {
+    frame.put(0, 0, "COLD TEST", Style { color: :cyan, bold: true })
+    frame.put(0, 1, "reads true", faint)
+  } else {
+    frame.put(0, 0, "WARM TEST", Style { color: :yellow, bold: true })
+    frame.put(0, 1, "misleading", faint)
+    chart.draw_figures(
+      edit frame,
+      chart.height + 2,
+      "Last cold test",
+      current.last_cold_readings,
+      faint,
+    )
+  }
+
+  chart.draw_figures(edit frame, chart.height, "Reading", current.readings(), Style { bold: true })
+  frame.put(0, chart.height + 1, "Heat", Style {})
+  for ring, (mark, style) in looks {
+    chart.draw_cell(edit frame, chart.height + 1, ring, mark, style)
+  }
+}
+
+fn draw_strokes(edit frame: Frame, top: Int) {
+  for index, offered in Stroke.all {
+    row = top + index
+    frame.put(0, row, "{offered.key}", Style { color: :green, bold: true })
+    frame.put(2, row, offered.title, Style {})
+    for ring, units in offered.wear {
+      if units == 0 {
+        chart.draw_cell(edit frame, row, ring, "·", faint)
+      } else {
+        chart.draw_cell(edit frame, row, ring, "-{units}", Style {})
+      }
+    }
+  }
+}
