@@ -6,7 +6,7 @@ import io
 import screen_io { ScreenIo }
 import terminal
 import extra/term_ui as ui
-import ./game { Game, MirrorNumber }
+import ./game { MirrorNumber }
 import ./view { App }
 
 // One More Polishing Session: finish a telescope mirror before the star party.
@@ -27,7 +27,7 @@ fn run_on_screen(edit app: App) -> ui.Ending {
   (ending, received) = terminal.full_screen(time_to_stop, screen => with ScreenIo = screen.io() {
     ui.run(
       edit app,
-      ui.Options { uses_mouse: false },
+      ui.Options { uses_mouse: false, uses_alt: false },
       (edit draft, edit provider) => with ui.View = edit provider { view.show(edit draft) },
     )
   })
@@ -40,7 +40,7 @@ fn run_on_screen(edit app: App) -> ui.Ending {
 fn main() -> u8 {
   options = cli.read<Options>("polish") catch e { return cli.report(e) }
   number = options.mirror else MirrorNumber(1 + Random.below(max_random_mirror))
-  var app = App { game: Game(number) }
+  var app = App(number)
   ending = run_on_screen(edit app) catch e {
     return io.report(1, "polish: can't use the terminal: {e}")
   }

@@ -2,29 +2,68 @@
 import extra/term_ui as ui
 import extra/tui { Style }
 import ./chart { faint }
-import ./game { Game }
+import ./game { Game, MirrorNumber }
 import ./star_party
 import ./stroke { Stroke }
 import ./workshop
 
-pub data App { game: Game }
+const min_columns = 80
+const min_rows = 24
+
+const help_paragraphs = [
+  "The chart is a slice through your mirror, from its center to its edge. It shows how far each ring stands above the ideal curve, counting from the lowest. Get them all level before the star party.",
+  "Each stroke takes off the glass that its row shows. Glass never goes back on, so the only cure for a low ring is to bring down all the others. That costs nothing but time, since only the shape is scored.",
+  "Polishing warms the glass. Warm rings swell and read too high, and a stroke on a warm mirror may take off half more than its row shows, or half less. Cooling takes a turn, but the nights are free.",
+]
+
+type Dialog = help | confirm_finish
+
+pub type App { game: Game, dialog: Dialog? = none }
+
+pub fn App.new(number: MirrorNumber) -> App { App { game: Game(number) } }
 
 // This runs again after every key, so the state only changes inside `if ui.is_pressed(…)`.
 pub fn show(edit app: App) {
-  ui.column(padding: (1, 0), () => {
-    heading(app.game)
-    ui.label("")
-    if app.game.outcome() is some(outcome) {
-      ui.canvas((edit frame) => star_party.draw(edit frame, outcome))
+  ui.with_size((columns, rows) => {
+    if columns < min_columns or rows < min_rows {
+      ui.text("Please make the terminal at least {min_columns} by {min_rows}, or press q to quit.")
     } else {
-      ui.canvas((edit frame) => workshop.draw(edit frame, app.game))
-      workshop_keys(edit app)
+      ui.row(() => {
+        ui.spacer()
+        ui.column(width: :fixed(min_columns), () => {
+          ui.spacer()
+          ui.column(height: :fixed(min_rows), padding: (1, 0), () => screen(edit app))
+          ui.spacer()
+        })
+
+        ui.spacer()
+      })
     }
 
-    ui.key_help()
+    quit_key()
   })
+}
 
+fn quit_key() {
   if ui.is_pressed(:char('q'), help: "quit") { ui.quit() }
+}
+
+fn screen(edit app: App) {
+  heading(app.game)
+  ui.label("")
+  if app.game.outcome() is some(outcome) {
+    ui.canvas((edit frame) => star_party.draw(edit frame, outcome))
+    star_party_keys(edit app)
+  } else {
+    ui.canvas((edit frame) => workshop.draw(edit frame, app.game))
+    workshop_keys(edit app)
+  }
+
+  match app.dialog {
+    none => ui.key_help()
+    some(:help) => help_dialog(edit app)
+    some(:confirm_finish) => finish_dialog(edit app)
+  }
 }
 
 fn heading(current: Game) {
@@ -48,5 +87,45 @@ fn workshop_keys(edit app: App) {
   }
 
   if ui.is_pressed(:char('c'), help: "let it cool") { app.game.play(:cool) }
-  if ui.is_pressed(:char('f'), help: "finish") { app.game.play(:finish) }
+  if ui.is_pressed(:char('f'), help: "finish") { app.dialog = :confirm_finish }
+  if ui.is_pressed(:char('?'), help: "how to play") { app.dialog = :help }
+}
+
+fn star_party_keys(edit app: App) {
+  if ui.is_pressed(:char('n'), help: "next mirror") { app = App(app.game.number +% 1) }
+  if ui.is_pressed(:char('r'), help: "retry this one") { app = App(app.game.number) }
+}
+
+fn help_dialog(edit app: App) {
+  ui.dialog("help", "How to play", width: :fixed(min_columns), gap: 1, () => {
+    for paragraph in help_paragraphs { ui.text(paragraph) }
+    if ui.is_pressed(:escape, help: "back") or ui.is_pressed(:char('?')) { app.dialog = none }
+    quit_key()
+    ui.key_help()
+  })
+}
+
+// The key that finishes is next to the one that cools, and can't be taken back.
+fn finish_dialog(edit app: App) {
+  ui.dialog("finish", "Declare the mirror finished?", gap: 1, () => {
+    ui.text(
+      if app.game.is_cold() {
+        "It's cold, so what you see is what you'll get."
+      } else {
+        "It's still warm, so it isn't quite the shape that the test shows."
+      }
+    )
+
+    if ui.is_pressed(:char('y'), help: "finish") {
+      app.game.play(:finish)
+      app.dialog = none
+    }
+
+    if ui.is_pressed(:char('n'), help: "one more session") or ui.is_pressed(:escape) {
+      app.dialog = none
+    }
+
+    quit_key()
+    ui.key_help()
+  })
 }

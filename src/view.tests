@@ -1,11 +1,14 @@
 // A Session runs the view with no terminal.
 
+fn render(edit session: ui.Session, edit app: App) -> Text {
+  session.render((edit provider) => with ui.View = edit provider { show(edit app) }).text()
+}
+
 // Returns the text on the screen after these keys are typed, in a game with mirror 1.
 fn screen_after(keys: Str) -> Text {
-  var app = App { game: Game(1) }, session = ui.Session.new((80, 24))
-  session.send_keys(keys)
-  frame = session.render((edit provider) => with ui.View = edit provider { show(edit app) })
-  frame.text()
+  var app = App(1), session = ui.Session.new((80, 24))
+  session.send_keys(keys, uses_alt: false)
+  render(edit session, edit app)
 }
 
 // Returns what the row with this label has in the rings' columns.
@@ -45,11 +48,11 @@ test "cooling shows that a stroke took off just what its row said" {
 }
 
 test "finishing shows the true profile and its score, and no key polishes after that" {
-  screen = screen_after("3f")
+  screen = screen_after("3fy")
   expect figures(screen, "True height") == "8 12 7 6 15 9 0"
   expect figures(screen, "At the start") == "8 12 9 10 16 9 0"
   expect screen.contains("Score 29 of 100")
-  expect screen_after("3f1234567cf") == screen
+  expect screen_after("3fy1234567cfy") == screen
 }
 
 test "the evenings run out" {
@@ -61,4 +64,50 @@ test "the evenings run out" {
 
 test "with two warm strokes that go well, a mirror can be made perfect in time" {
   expect screen_after("14c24c3c24c7").contains("Score 100 of 100")
+}
+
+test "finishing asks first, and a dialog costs no turn and hides the strokes' keys" {
+  expect screen_after("f").contains("It's cold") and screen_after("3f").contains("still warm")
+  expect screen_after("?").contains("a slice through your mirror")
+  expect screen_after(each("3f1cn", "3f\x1b", "3?1cfy?", "3?\x1b")) == screen_after("3")
+}
+
+test "q quits from every screen" {
+  var app = App(1), session = ui.Session.new(each((80, 24), (20, 5)))
+  session.send_keys(each("q", "?q", "fq", "fyq"))
+  _ = render(edit session, edit app)
+  expect session.has_quit()
+}
+
+test "after the star party there's the same mirror again, or the next one" {
+  expect screen_after("3fyr") == screen_after("")
+  expect screen_after("3fyn").contains("mirror 2")
+    and screen_after("3fyn").contains("12 turns left")
+  expect screen_after("3rn") == screen_after("3")
+}
+
+test "a terminal that's too small says so, and no turn is played unseen" {
+  var app = App(1), session = ui.Session.new(each((79, 24), (80, 23)))
+  session.send_keys("3c")
+  expect render(edit session, edit app).contains("at least 80 by 24")
+  session.resize((80, 24))
+  expect render(edit session, edit app) == screen_after("")
+}
+
+test "whatever keys are pressed, the score shows just when the game is over" (
+  number: MirrorNumber,
+  choices: List<u8>,
+) {
+  var app = App(number), session = ui.Session.new((80, 24))
+  keys = "1234567cfyn?r".char_list()
+  for choice in choices.first_items(40) {
+    session.send_keys("{keys[choice % keys.size]}")
+    expect render(edit session, edit app).contains("Score") == app.game.is_finished
+  }
+}
+
+test "a screen of any size can be drawn" (columns: u8, rows: u8) {
+  var app = App(1), session = ui.Session.new((Int(columns), Int(rows)))
+  session.send_keys("3?")
+  expect render(edit session, edit app).contains("How to play") == (columns >= 80 and rows >= 24)
 }
