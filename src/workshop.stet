@@ -4,6 +4,7 @@ import extra/tui { Frame, Style }
 import ./chart { faint }
 import ./game { Game, Warmth }
 import ./notebook
+import ./ronchi
 import ./stroke { Stroke }
 
 const strokes_row = chart.height + 4
@@ -18,7 +19,7 @@ table warmth_look(warmth: Warmth) -> (Str, Style) {
 pub fn draw(edit frame: Frame, current: Game) {
   draw_test(edit frame, current)
   draw_strokes(edit frame, strokes_row)
-  notebook.draw(edit frame, chart.width + 3, strokes_row + 2, current)
+  notebook.draw(edit frame, chart.side_column, strokes_row + 2, current)
   advice = notebook.advice(current.turns.size, current.is_cold(), current.readings())
   frame.put(0, strokes_row + Stroke.all.size + 1, advice, Style { italic: true })
 }
@@ -26,6 +27,10 @@ pub fn draw(edit frame: Frame, current: Game) {
 fn draw_test(edit frame: Frame, current: Game) {
   looks = arrays.map(current.warmth(), warmth => warmth_look(warmth))
   chart.draw_bars(edit frame, 0, current.readings(), arrays.map(looks, look => look.1))
+  ronchi.draw(edit frame, chart.side_column, current.readings(), Style {
+    color: if current.is_cold() { :cyan } else { :yellow },
+  })
+
   if current.is_cold() {
     frame.put(0, 0, "COLD TEST", Style { color: :cyan, bold: true })
     frame.put(0, 1, "reads true", faint)
