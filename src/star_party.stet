@@ -1,15 +1,41 @@
-// The screen at the end: the true profile and its score.
+// The screen at the end: the true profile, its score, and the view through the telescope.
 import extra/tui { Frame, Style }
 import ./chart { faint }
+import ./dots
 import ./game { Outcome }
 import ./ronchi
-import ./shape { ring_count }
+import ./saturn
+import ./shape { Score, ring_count }
+
+const eyepiece = dots.Area { column: 0, row: chart.height + 3, columns: 40, rows: 10 }
+
+table verdict(score: Score) -> [Str; 2] {
+  100     => ["A perfect curve. The club's oldest", "member looks twice, and says nothing."]
+  93..=99 => ["Razor sharp. The line for your", "telescope goes around the field."]
+  85..=92 => ["There's the Cassini Division!", "People ask who made the mirror."]
+  70..=84 => ["A little soft, but a child says", "\"wow\", and that will do."]
+  45..=69 => ["Saturn has ears, as it did for", "Galileo. You blame the air."]
+  else    => ["\"Is it the smudge?\" It's the smudge.", "There's always next year."]
+}
 
 pub fn draw(edit frame: Frame, outcome: Outcome) {
-  frame.put(0, 0, "TRUE PROFILE", Style { color: :cyan, bold: true })
-  chart.draw_bars(edit frame, 0, outcome.profile, [Style { color: :cyan }; ring_count])
+  glass = Style { color: :cyan }
+  frame.put(0, 0, "TRUE PROFILE", Style { ..glass, bold: true })
+  chart.draw_bars(edit frame, 0, outcome.profile, [glass; ring_count])
   chart.draw_figures(edit frame, chart.height, "True height", outcome.profile, Style { bold: true })
   chart.draw_figures(edit frame, chart.height + 1, "At the start", outcome.starting_profile, faint)
-  ronchi.draw(edit frame, chart.side_column, outcome.profile, Style { color: :cyan })
-  frame.put(0, chart.height + 3, "Score {outcome.score} of 100", Style { bold: true })
+  ronchi.draw(edit frame, chart.side_column, outcome.profile, glass)
+  saturn.draw(edit frame, eyepiece, outcome.score)
+  draw_score(edit frame, eyepiece.columns + 1, eyepiece.row + 2, outcome)
+}
+
+fn draw_score(edit frame: Frame, column: Int, top: Int, outcome: Outcome) {
+  frame.put(column, top, "Score {outcome.score} of 100", Style { color: :green, bold: true })
+  frame.put(column, top + 1, "It began at {outcome.starting_score}.", faint)
+  for index, line in verdict(outcome.score) { frame.put(column, top + 3 + index, line, Style {}) }
+
+  deep = outcome.grips.count(grip => grip is :grabs)
+  light = outcome.grips.count(grip => grip is :skates)
+  strokes = outcome.grips.size.with_noun("stroke", "strokes")
+  frame.put(column, top + 6, "{strokes}: {deep} cut deep, {light} cut light", faint)
 }

@@ -111,3 +111,8 @@ test "a screen of any size can be drawn" (columns: u8, rows: u8) {
   session.send_keys("3?")
   expect render(edit session, edit app).contains("How to play") == (columns >= 80 and rows >= 24)
 }
+
+test "the star party tells how the warm strokes went" {
+  screen = screen_after("7".repeat(12))
+  expect screen.contains("12 strokes: 4 cut deep, 2 cut light") and screen.contains("the smudge")
+}
