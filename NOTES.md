@@ -14,3 +14,17 @@ None blocks play. SPEC.md gives no numbers, so the rings, strokes, evenings and 
 5. I get all my turns and no more, and once the mirror is finished nothing changes it.
 6. I don't see the true profile or its score until I've finished.
 7. Every mirror that I'm handed needs work, and eight steady strokes can make it perfect.
+
+## Other rules that a player would notice
+- The score is 40000 / (400 + U), rounded down, where U adds up the squared difference in height of
+  every pair of rings. Unused turns and leftover heat don't count.
+- If any ring is warm, a stroke is equally likely to cut light, steady or deep, and that holds for
+  all of its rings. The half that's added or taken away is rounded down. You only learn how the
+  strokes went at the end.
+- Half of a stroke's heat stays in the ring that was cut and a quarter goes to each side, rounded up.
+  Heat builds up while you polish, and a rest leaves a sixth of it, rounded down.
+- A ring is marked ~ if it has swollen by 1 to 3 units, and ~~~ if by more.
+- Resting a cold mirror still takes a turn.
+- Mirrors are numbered 0 to 4294967295, and the one after the last is 0. A random one is 1 to 9999.
+- While the terminal is smaller than 80 by 24, the game waits, and no key plays a turn.
+- q exits with 0 and Ctrl-C with 130. A bad option gives 2, and having no terminal gives 1.
