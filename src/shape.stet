@@ -57,5 +57,4 @@ pub proof fn score_measures_shape_alone(a: Rings, b: Rings) {
   require is_same_shape(a, b)
 
   claim score(a) == score(b)
-  prove above_lowest(a) == above_lowest(b)
 }
