@@ -1,6 +1,5 @@
 // The mirrors that a game can start with. Each is a perfect mirror with some strokes undone, so
 // there's always a way back to the curve.
-import arrays
 import random { Rng }
 import ./shape { Rings, ring_count }
 import ./stroke { Stroke }
@@ -23,7 +22,7 @@ fn faults(edit rng: Rng) -> List<Stroke> {
 
 // Returns the surface that these strokes would make perfect.
 fn undo(strokes: [Stroke]) -> Rings {
-  arrays.filled_by(ring => strokes.sum(undone => undone.wear[ring]))
+  shape.by_ring(ring => strokes.sum(undone => undone.wear[ring]))
 }
 
 // Faults sometimes cancel out, and such a mirror is passed over.

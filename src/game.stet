@@ -1,6 +1,5 @@
 // One mirror's evenings before the star party. The true shape is private to this module, so the
 // screen can only show what a test would, until the game is finished.
-import arrays
 import random { Rng }
 import ./blank
 import ./mirror { Mirror }
@@ -62,7 +61,8 @@ pub fn Game.readings(self) -> Rings {
 pub fn Game.is_cold(self) -> Bool { @mirror.is_cold() }
 
 pub fn Game.warmth(self) -> [Warmth; ring_count] {
-  arrays.map(@mirror.heat, swelling => {
+  shape.by_ring(ring => {
+    swelling = @mirror.heat[ring]
     if swelling == 0 { Warmth.cold } else if swelling < hot_swelling { :warm } else { :hot }
   })
 }

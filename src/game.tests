@@ -64,7 +64,7 @@ test "a mirror's number decides its luck, and every grip comes up" {
 // The players below keep the game honest as a game: heat has to matter, and skill has to pay.
 
 fn minus_wear(heights: Rings, chosen: Stroke) -> Rings {
-  arrays.filled_by(ring => heights[ring] - chosen.wear[ring])
+  shape.by_ring(ring => heights[ring] - chosen.wear[ring])
 }
 
 fn best_move(heights: Rings) -> Move {

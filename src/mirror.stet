@@ -1,5 +1,4 @@
 // The glass itself: its true shape, its heat, and what a test makes of the two.
-import arrays
 import ./shape { Rings, ring_count }
 import ./stroke { Grip, Stroke }
 
@@ -22,7 +21,7 @@ pub fn Mirror.is_cold(self) -> Bool {
 pub fn Mirror.readings(self) -> Rings {
   claim if @is_cold() { shape.is_same_shape(result, @surface) }
 
-  shape.above_lowest(arrays.filled_by(ring => @surface[ring] + @heat[ring]))
+  shape.above_lowest(shape.by_ring(ring => @surface[ring] + @heat[ring]))
 }
 
 // `warm_grip` only matters if the mirror is warm. Returns the grip that the lap really had.
@@ -37,8 +36,8 @@ pub fn Mirror.polish(edit self, chosen: Stroke, warm_grip: Grip) -> Grip {
   grip = if @is_cold() { Grip.steady } else { warm_grip }
   cut = chosen.cut(grip)
   warming = stroke.heat_from(cut)
-  @surface = arrays.filled_by(ring => @surface[ring] - cut[ring])
-  @heat = arrays.filled_by(ring => @heat[ring] + warming[ring])
+  @surface = shape.by_ring(ring => @surface[ring] - cut[ring])
+  @heat = shape.by_ring(ring => @heat[ring] + warming[ring])
   grip
 }
 
@@ -46,7 +45,7 @@ pub fn Mirror.rest(edit self) {
   claim @surface == old @surface
   claim every ring in 0..ring_count { @heat[ring] == 0 or @heat[ring] < (old @heat)[ring] }
 
-  @heat = arrays.map(@heat, swelling => swelling / cooling_factor)
+  @heat = shape.by_ring(ring => @heat[ring] / cooling_factor)
 }
 
 pub fn Mirror.rest_overnight(edit self) {

@@ -1,10 +1,13 @@
 // The shape of a mirror, and its score.
-import arrays
 
 pub const ring_count = 7
 
 // A number for each ring, from the center out to the edge.
 pub type Rings = [Int; ring_count]
+
+pub fn by_ring<T>(value: fn(Int) -> T) -> [T; ring_count] {
+  [value(0), value(1), value(2), value(3), value(4), value(5), value(6)]
+}
 
 pub type Score = Int where 0 <= it <= 100
 
@@ -28,7 +31,7 @@ pub fn above_lowest(heights: Rings) -> Rings {
 
   var lowest = heights[0]
   for height in heights { lowest = min(lowest, height) }
-  arrays.map(heights, height => height - lowest)
+  by_ring(ring => heights[ring] - lowest)
 }
 
 // Adds up the squared difference in height of every pair of rings.

@@ -11,8 +11,8 @@ test "lowering every ring equally leaves the score as it was" (
   heights: [i8; ring_count],
   depth: u8,
 ) {
-  expect score(arrays.map(heights, height => Int(height) - depth))
-    == score(arrays.map(heights, height => Int(height)))
+  expect score(by_ring(ring => Int(heights[ring]) - depth))
+    == score(by_ring(ring => Int(heights[ring])))
 }
 
 test "a taller hill scores less, wherever it is" {

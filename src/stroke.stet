@@ -1,5 +1,4 @@
 // The polishing strokes: the glass that each takes off, and the heat that it leaves.
-import arrays
 import ./shape { Rings, ring_count }
 
 // `wear` is what the stroke takes off each ring of a cold mirror.
@@ -21,17 +20,17 @@ pub fn Stroke.cut(self, grip: Grip) -> Rings {
   claim any ring in 0..ring_count { result[ring] > 0 }
   claim if grip is :steady { result == @wear }
 
-  arrays.map(@wear, units => match grip {
-    :skates => units - units / 2
-    :steady => units
-    :grabs => units + units / 2
+  shape.by_ring(ring => match grip {
+    :skates => @wear[ring] - @wear[ring] / 2
+    :steady => @wear[ring]
+    :grabs => @wear[ring] + @wear[ring] / 2
   })
 }
 
 // The heat that a cut leaves, as the units by which each ring swells. Half stays in the ring that
 // was cut, and a quarter spreads to each side, or is lost if there's no ring there.
 pub fn heat_from(cut: Rings) -> Rings {
-  arrays.filled_by(ring => {
+  shape.by_ring(ring => {
     inside = if ring > 0 { cut[ring - 1] } else { 0 }
     outside = if ring + 1 < ring_count { cut[ring + 1] } else { 0 }
     (inside + 2 * cut[ring] + outside).ceil_div(4)

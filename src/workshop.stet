@@ -1,10 +1,10 @@
 // The screen between turns: the latest test, and the strokes to choose from.
-import arrays
 import extra/tui { Frame, Style }
 import ./chart { faint }
 import ./game { Game, Warmth }
 import ./notebook
 import ./ronchi
+import ./shape
 import ./stroke { Stroke }
 
 const strokes_row = chart.height + 4
@@ -25,8 +25,9 @@ pub fn draw(edit frame: Frame, current: Game) {
 }
 
 fn draw_test(edit frame: Frame, current: Game) {
-  looks = arrays.map(current.warmth(), warmth => warmth_look(warmth))
-  chart.draw_bars(edit frame, 0, current.readings(), arrays.map(looks, look => look.1))
+  warmth = current.warmth()
+  looks = shape.by_ring(ring => warmth_look(warmth[ring]))
+  chart.draw_bars(edit frame, 0, current.readings(), shape.by_ring(ring => looks[ring].1))
   ronchi.draw(edit frame, chart.side_column, current.readings(), Style {
     color: if current.is_cold() { :cyan } else { :yellow },
   })
