@@ -57,7 +57,7 @@ or half less. If you always wait you'll run out of turns, and if you believe a w
 a hole.
 
 ## What's proved
-- No move raises any ring, and a stroke on a cold mirror takes off exactly its listed wear.
+- No move adds glass to any ring, and a stroke on a cold mirror takes off exactly its listed wear.
 - Cooling, by choice or overnight, never changes the true shape, and nor does finishing.
 - Every stroke leaves heat, a rest lessens it in every warm ring, and a cold mirror's readings have
   its true shape.
