@@ -44,7 +44,7 @@ pub type Game {
   claim @turns.size < 12 or (@turns.size == 12 and @is_finished)
 
 pub fn Game.new(number: MirrorNumber) -> Game {
-  claim result.turns.is_empty() and not result.is_finished
+  claim result.turns.is_empty() and not result.is_finished and result.is_cold()
 
   var luck = random.new(number)
   starting_surface = blank.surface(edit luck)
@@ -55,10 +55,22 @@ pub fn Game.new(number: MirrorNumber) -> Game {
 pub fn Game.readings(self) -> Rings {
   claim if @is_cold() { shape.is_same_shape(result, @mirror.surface) }
 
+  // Each ring reads too high by just its own swelling. Heights count from the lowest ring, so they
+  // don't tell how much glass has gone.
+  claim shape.is_same_shape(
+    shape.by_ring(ring => result[ring] - @mirror.heat[ring]),
+    @mirror.surface,
+  )
+  claim shape.counts_from_lowest(result)
+
   @mirror.readings()
 }
 
-pub fn Game.is_cold(self) -> Bool { @mirror.is_cold() }
+pub fn Game.is_cold(self) -> Bool {
+  claim result == every ring in 0..ring_count { @mirror.heat[ring] == 0 }
+
+  @mirror.is_cold()
+}
 
 pub fn Game.warmth(self) -> [Warmth; ring_count] {
   shape.by_ring(ring => {
@@ -75,6 +87,28 @@ pub fn Game.play(edit self, move: Move) {
     every ring in 0..ring_count {
       @mirror.surface[ring] == (old @mirror.surface)[ring] - chosen.wear[ring]
     }
+  }
+
+  // On any mirror, a stroke takes off the cut of the grip that the star party will tell of.
+  claim if move is :polish(chosen) and not old @is_finished {
+    @grips.last() is some(grip) and @grips == old @grips + [grip] and every ring in 0..ring_count {
+      @mirror.surface[ring] == (old @mirror.surface)[ring] - chosen.cut(grip)[ring]
+    }
+  } else {
+    @grips == old @grips
+  }
+
+  // Heat builds up while you polish, a rest leaves a sixth of it, and a night leaves none.
+  claim if move is :finish or old @is_finished {
+    @mirror.heat == old @mirror.heat
+  } else if @turns.size % 4 == 0 {
+    @is_cold()
+  } else if move is :polish(chosen) {
+    not @is_cold() and @grips.last() is some(grip) and every ring in 0..ring_count {
+      @mirror.heat[ring] == (old @mirror.heat)[ring] + stroke.heat_from(chosen.cut(grip))[ring]
+    }
+  } else {
+    every ring in 0..ring_count { @mirror.heat[ring] == (old @mirror.heat)[ring] / 6 }
   }
 
   // A stroke or a rest takes one turn, and only the last turn or the player ends the game.

@@ -26,6 +26,13 @@ test "the mirror stays warm through an evening, and cools overnight" {
   expect game.is_cold() and game.last_cold_readings == shape.above_lowest(game.mirror.surface)
 }
 
+test "one rest doesn't clear the heat of two strokes in the same place" {
+  var game = after(1, [:polish(:center_rub), :polish(:center_rub)])
+  expect game.mirror.heat == [6, 4, 2, 0, 0, 0, 0]
+  game.play(:cool)
+  expect game.mirror.heat == [1, 0, 0, 0, 0, 0, 0] and not game.is_cold()
+}
+
 test "a warm mirror scores the same as it would once cooled" (
   number: MirrorNumber,
   chosen: Stroke,

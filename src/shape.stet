@@ -23,11 +23,15 @@ pub spec fn is_same_shape(a: Rings, b: Rings) -> Bool {
   every ring in 0..ring_count { a[ring] - a[0] == b[ring] - b[0] }
 }
 
+pub spec fn counts_from_lowest(heights: Rings) -> Bool {
+  (every ring in 0..ring_count { heights[ring] >= 0 })
+    and any ring in 0..ring_count { heights[ring] == 0 }
+}
+
 // Glass can't be put back, so the lowest ring is the level that the others have to come down to.
 pub fn above_lowest(heights: Rings) -> Rings {
   claim is_same_shape(result, heights)
-  claim every ring in 0..ring_count { result[ring] >= 0 }
-  claim any ring in 0..ring_count { result[ring] == 0 }
+  claim counts_from_lowest(result)
 
   var lowest = heights[0]
   for height in heights { lowest = min(lowest, height) }

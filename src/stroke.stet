@@ -20,6 +20,15 @@ pub fn Stroke.cut(self, grip: Grip) -> Rings {
   claim any ring in 0..ring_count { result[ring] > 0 }
   claim if grip is :steady { result == @wear }
 
+  // The half that's added or taken away is rounded down.
+  claim every ring in 0..ring_count {
+    if grip is :skates { result[ring] == @wear[ring].ceil_div(2) }
+  }
+
+  claim every ring in 0..ring_count {
+    if grip is :grabs { result[ring] == 3 * @wear[ring] / 2 }
+  }
+
   shape.by_ring(ring => match grip {
     :skates => @wear[ring] - @wear[ring] / 2
     :steady => @wear[ring]
@@ -30,6 +39,11 @@ pub fn Stroke.cut(self, grip: Grip) -> Rings {
 // The heat that a cut leaves, as the units by which each ring swells. Half stays in the ring that
 // was cut, and a quarter spreads to each side, or is lost if there's no ring there.
 pub fn heat_from(cut: Rings) -> Rings {
+  claim every ring in 0..ring_count {
+    spec quarters = (cut.get(ring - 1) else 0) + 2 * cut[ring] + (cut.get(ring + 1) else 0)
+    quarters <= 4 * result[ring] < quarters + 4
+  }
+
   shape.by_ring(ring => {
     inside = if ring > 0 { cut[ring - 1] } else { 0 }
     outside = if ring + 1 < ring_count { cut[ring + 1] } else { 0 }
