@@ -43,6 +43,10 @@ pub type Game {
 }
   claim @turns.size < 12 or (@turns.size == 12 and @is_finished)
 
+  // However the mirror came to be cold, the last cold test is the one that's showing.
+  claim if @mirror.is_cold() { shape.is_same_shape(@last_cold_readings, @mirror.surface) }
+  claim shape.counts_from_lowest(@last_cold_readings)
+
 pub fn Game.new(number: MirrorNumber) -> Game {
   claim result.turns.is_empty() and not result.is_finished and result.is_cold()
 
@@ -73,6 +77,14 @@ pub fn Game.is_cold(self) -> Bool {
 }
 
 pub fn Game.warmth(self) -> [Warmth; ring_count] {
+  claim every ring in 0..ring_count {
+    match result[ring] {
+      :cold => @mirror.heat[ring] == 0
+      :warm => 1 <= @mirror.heat[ring] <= 3
+      :hot => @mirror.heat[ring] > 3
+    }
+  }
+
   shape.by_ring(ring => {
     swelling = @mirror.heat[ring]
     if swelling == 0 { Warmth.cold } else if swelling < hot_swelling { :warm } else { :hot }
@@ -110,6 +122,9 @@ pub fn Game.play(edit self, move: Move) {
   } else {
     every ring in 0..ring_count { @mirror.heat[ring] == (old @mirror.heat)[ring] / 6 }
   }
+
+  // The last cold test learns nothing from a warm mirror.
+  claim if not @is_cold() { @last_cold_readings == old @last_cold_readings }
 
   // A stroke or a rest takes one turn, and only the last turn or the player ends the game.
   claim if old @is_finished {

@@ -33,6 +33,17 @@ test "a stroke leaves a warm test, with the last cold one below it" {
   expect figures(screen, "Last cold test") == "8 12 9 10 16 9 0"
 }
 
+test "the last cold test moves on after a rest, but only if that left the mirror cold" {
+  expect figures(screen_after("3c"), "Reading") == "8 12 7 6 15 9 0"
+  expect figures(screen_after("3c1"), "Last cold test") == "8 12 7 6 15 9 0"
+  expect figures(screen_after("11c"), "Last cold test") == "8 12 9 10 16 9 0"
+}
+
+test "a ring is marked ~ up to a swelling of 3, and ~~~ from 4" {
+  expect figures(screen_after("1"), "Heat") == "~ ~ ~ · · · ·"       // 3 2 1 0 0 0 0
+  expect figures(screen_after("11"), "Heat") == "~~~ ~~~ ~ · · · ·"  // 6 4 2 0 0 0 0
+}
+
 test "cooling shows that a stroke took off just what its row said" {
   offered = each(Stroke.all)
   before =
