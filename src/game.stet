@@ -50,6 +50,9 @@ pub type Game {
 pub fn Game.new(number: MirrorNumber) -> Game {
   claim result.turns.is_empty() and not result.is_finished and result.is_cold()
 
+  // Every mirror needs work, and eight steady strokes can make it perfect.
+  claim shape.score(result.mirror.surface) <= 30 and blank.can_be_perfected(result.mirror.surface)
+
   var luck = random.new(number)
   starting_surface = blank.surface(edit luck)
   mirror = Mirror(starting_surface)
