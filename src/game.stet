@@ -49,6 +49,7 @@ pub type Game {
 
 pub fn Game.new(number: MirrorNumber) -> Game {
   claim result.turns.is_empty() and not result.is_finished and result.is_cold()
+  claim result.number == number and result.starting_surface == result.mirror.surface
 
   // Every mirror needs work, and eight steady strokes can make it perfect.
   claim shape.score(result.mirror.surface) <= 30 and blank.can_be_perfected(result.mirror.surface)
@@ -126,6 +127,8 @@ pub fn Game.play(edit self, move: Move) {
     every ring in 0..ring_count { @mirror.heat[ring] == (old @mirror.heat)[ring] / 6 }
   }
 
+  claim @number == old @number and @starting_surface == old @starting_surface
+
   // The last cold test learns nothing from a warm mirror.
   claim if not @is_cold() { @last_cold_readings == old @last_cold_readings }
 
@@ -164,6 +167,12 @@ pub fn Game.outcome(self) -> Outcome? {
   claim if result is some(revealed) {
     shape.is_same_shape(revealed.profile, @mirror.surface)
       and revealed.score == shape.score(@mirror.surface)
+  }
+
+  claim if result is some(revealed) {
+    shape.is_same_shape(revealed.starting_profile, @starting_surface)
+      and revealed.starting_score == shape.score(@starting_surface)
+      and revealed.grips == @grips
   }
 
   if not @is_finished { return none }

@@ -1,14 +1,23 @@
 // A Session runs the view with no terminal.
+import extra/tui { Frame }
+import ./dots
+import ./ronchi
+import ./saturn
+import ./shape { Rings, Score, ring_count }
 
 fn render(edit session: ui.Session, edit app: App) -> Text {
   session.render((edit provider) => with ui.View = edit provider { show(edit app) }).text()
 }
 
-// Returns the text on the screen after these keys are typed, in a game with mirror 1.
-fn screen_after(keys: Str) -> Text {
-  var app = App(1), session = ui.Session.new((80, 24))
+fn frame_after(keys: Str, take app: App) -> Frame {
+  var session = ui.Session.new((80, 24))
   session.send_keys(keys, uses_alt: false)
-  render(edit session, edit app)
+  session.render((edit provider) => with ui.View = edit provider { show(edit app) })
+}
+
+// Returns the text on the screen after these keys are typed.
+fn screen_after(keys: Str, number: MirrorNumber = 1) -> Text {
+  frame_after(keys, App(number)).text()
 }
 
 // Returns what the row with this label has in the rings' columns.
@@ -126,4 +135,95 @@ test "a screen of any size can be drawn" (columns: u8, rows: u8) {
 test "the star party tells how the warm strokes went" {
   screen = screen_after("7".repeat(12))
   expect screen.contains("12 strokes: 4 cut deep, 2 cut light") and screen.contains("the smudge")
+}
+
+// The tests below read the figures off a screen, and expect its pictures to be of those figures.
+
+// Turns that leave the game unfinished. None is a rest.
+type Turns = List<Stroke?> where it.size < game.turn_count
+
+fn keys_for(turns: Turns) -> Text { turns.map(turn => "{turn?.key else 'c'}").join("") }
+
+fn heights(screen: Str, label: Str) -> Rings {
+  words = figures(screen, label).words().list()
+  shape.by_ring(ring => words[ring].to_int() else panic("{label} has no figures"))
+}
+
+// Where each picture is on a screen of 80 by 24.
+const bars_area = dots.Area { column: 15, row: 2, columns: 40, rows: 8 }
+const bands_area = dots.Area { column: 57, row: 2, columns: 22, rows: 11 }
+const eyepiece_area = dots.Area { column: 1, row: 13, columns: 40, rows: 10 }
+
+fn crop(screen: Str, area: dots.Area) -> List<Text> {
+  lines = screen.lines()
+  List.filled_by(area.rows, row => {
+    cells = (lines.get(area.row + row) else "").pad_end(80).char_list()
+    cells[area.column..area.column + area.columns].map(cell => "{cell}").join("")
+  })
+}
+
+// Returns a screen that has nothing but what `draw` puts below the heading and inside the margin.
+fn screen_with(draw: fn(edit Frame)) -> Text {
+  var canvas = Frame.new((78, 21)), whole = Frame.new((80, 24))
+  draw(edit canvas)
+  whole.put_frame(1, 2, canvas)
+  whole.text()
+}
+
+fn expect_bars_and_bands(screen: Str, shown: Rings) {
+  expected = screen_with((edit frame) => {
+    chart.draw_bars(edit frame, 0, shown, [Style {}; ring_count])
+    ronchi.draw(edit frame, chart.side_column, shown, Style {})
+  })
+
+  expect crop(screen, bars_area) == crop(expected, bars_area)
+  expect crop(screen, bands_area) == crop(expected, bands_area)
+}
+
+test "the workshop's bars and bands show the latest test, warm or cold" (
+  number: MirrorNumber,
+  turns: Turns,
+) {
+  var app = App(number)
+  for turn in turns {
+    app.game.play(if turn is some(chosen) { :polish(chosen) } else { :cool })
+  }
+
+  screen = screen_after(keys_for(turns), number)
+  expect heights(screen, "Reading") == app.game.readings()
+  expect screen.contains("WARM TEST") != app.game.is_cold()
+  expect screen.contains("COLD TEST") == app.game.is_cold()
+  expect app.game.is_cold() or heights(screen, "Last cold test") == app.game.last_cold_readings
+  expect_bars_and_bands(screen, heights(screen, "Reading"))
+}
+
+test "each bar has the color of its ring's heat" {
+  bottom_row = frame_after("11", App(1)).runs()[8]
+  bars = bottom_row.filter(run => run.text.contains("█"))
+  expect bars.map(run => (run.text.count("█") / 5, run.style.color))
+    == [(2, :red), (1, :yellow), (4, :cyan)]
+}
+
+test "the star party's pictures and scores are those of its two rows of figures" (
+  number: MirrorNumber,
+  turns: Turns,
+) {
+  screen = screen_after(keys_for(turns) + "fy", number)
+  profile = heights(screen, "True height")
+  start = heights(screen_after("", number), "Reading")
+  expect heights(screen, "At the start") == start
+  expect screen.contains("Score {shape.score(profile)} of 100")
+  expect screen.contains("It began at {shape.score(start)}.")
+  expect_bars_and_bands(screen, profile)
+
+  sky = screen_with((edit frame) => {
+    saturn.draw(edit frame, dots.Area { ..eyepiece_area, column: 0, row: 11 }, shape.score(profile))
+  })
+
+  expect crop(screen, eyepiece_area) == crop(sky, eyepiece_area)
+}
+
+test "the verdict is on the final score, and not the first" {
+  screen = screen_after("14c24c3c24c7")
+  expect screen.contains("A perfect curve") and screen.contains("It began at 28.")
 }

@@ -17,6 +17,11 @@ table warmth_look(warmth: Warmth) -> (Str, Style) {
 }
 
 pub fn draw(edit frame: Frame, current: Game) {
+  // Both pictures are of the latest test, so a warm one misleads in them too.
+  claim chart.draw_bars called and ronchi.draw called
+  claim before chart.draw_bars(_, _, heights, _) { heights == current.readings() }
+  claim before ronchi.draw(_, _, heights, _) { heights == current.readings() }
+
   draw_test(edit frame, current)
   draw_strokes(edit frame, strokes_row)
   notebook.draw(edit frame, chart.side_column, strokes_row + 2, current)
