@@ -184,3 +184,19 @@ pub fn Game.outcome(self) -> Outcome? {
     grips: @grips,
   }
 }
+
+// Whether two games have had the same turns, and give the same tests and feel the same to the hand.
+// Their true shapes, their exact heat, their grips and their luck may all differ.
+pub spec fn look_alike(a: Game, b: Game) -> Bool {
+  a.turns == b.turns
+    and a.last_cold_readings == b.last_cold_readings
+    and every ring in 0..ring_count {
+      swollen(a, ring) - swollen(a, 0) == swollen(b, ring) - swollen(b, 0)
+        and (a.mirror.heat[ring] == 0) == (b.mirror.heat[ring] == 0)
+        and (a.mirror.heat[ring] > 3) == (b.mirror.heat[ring] > 3)
+    }
+}
+
+spec fn swollen(current: Game, ring: Int) -> Int {
+  (current.mirror.surface.get(ring) else 0) + (current.mirror.heat.get(ring) else 0)
+}

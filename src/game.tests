@@ -107,3 +107,30 @@ test "waiting beats trusting a warm test, and keeping count beats both" {
   expect average_score(:trusts_every_test) + 10 <= average_score(:always_waits)
   expect average_score(:always_waits) + 5 <= average_score(:keeps_count)
 }
+
+// Returns a game that gives the same tests as `original` and feels the same to the hand. All that's
+// hidden is dealt afresh: how much of each reading is heat, how much glass has gone, and the luck.
+pub fn disguised(original: Game, number: MirrorNumber) -> Game {
+  var luck = random.new(number)
+  (surface, heat) = (original.mirror.surface, original.mirror.heat)
+  var other_heat: [u8; ring_count] = [0; ring_count]
+  for ring, swelling in heat {
+    if swelling > 0 {
+      other_heat[ring] = u8(if swelling <= 3 { luck.between(1, 3) } else { luck.between(4, 15) })
+    }
+  }
+
+  depth = luck.between(-20, 20)
+  other_surface = shape.by_ring(ring => surface[ring] + heat[ring] - other_heat[ring] - depth)
+  var grips = List<Grip>()
+  for _ in original.grips { grips.push(Grip.all[luck.below(3)]) }
+  starting_surface = blank.surface(edit luck)
+  Game {
+    ..original,
+    number,
+    mirror: mirror.with_heat(other_surface, other_heat),
+    starting_surface,
+    grips,
+    luck,
+  }
+}

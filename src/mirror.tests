@@ -25,3 +25,7 @@ test "on a warm mirror the lap can grab, and heat builds up beyond one rest" {
   mirror.rest()
   expect mirror.heat == [1, 0, 0, 0, 0, 0, 0]
 }
+
+pub fn with_heat(surface: Rings, heat: [u8; ring_count]) -> Mirror {
+  Mirror { surface, heat: shape.by_ring(ring => Int(heat[ring])) }
+}

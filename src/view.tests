@@ -144,6 +144,15 @@ type Turns = List<Stroke?> where it.size < game.turn_count
 
 fn keys_for(turns: Turns) -> Text { turns.map(turn => "{turn?.key else 'c'}").join("") }
 
+fn game_after(turns: Turns, number: MirrorNumber) -> Game {
+  var current = Game(number)
+  for turn in turns {
+    current.play(if turn is some(chosen) { :polish(chosen) } else { :cool })
+  }
+
+  current
+}
+
 fn heights(screen: Str, label: Str) -> Rings {
   words = figures(screen, label).words().list()
   shape.by_ring(ring => words[ring].to_int() else panic("{label} has no figures"))
@@ -184,16 +193,12 @@ test "the workshop's bars and bands show the latest test, warm or cold" (
   number: MirrorNumber,
   turns: Turns,
 ) {
-  var app = App(number)
-  for turn in turns {
-    app.game.play(if turn is some(chosen) { :polish(chosen) } else { :cool })
-  }
-
+  current = game_after(turns, number)
   screen = screen_after(keys_for(turns), number)
-  expect heights(screen, "Reading") == app.game.readings()
-  expect screen.contains("WARM TEST") != app.game.is_cold()
-  expect screen.contains("COLD TEST") == app.game.is_cold()
-  expect app.game.is_cold() or heights(screen, "Last cold test") == app.game.last_cold_readings
+  expect heights(screen, "Reading") == current.readings()
+  expect screen.contains("WARM TEST") != current.is_cold()
+  expect screen.contains("COLD TEST") == current.is_cold()
+  expect current.is_cold() or heights(screen, "Last cold test") == current.last_cold_readings
   expect_bars_and_bands(screen, heights(screen, "Reading"))
 }
 
@@ -226,4 +231,36 @@ test "the star party's pictures and scores are those of its two rows of figures"
 test "the verdict is on the final score, and not the first" {
   screen = screen_after("14c24c3c24c7")
   expect screen.contains("A perfect curve") and screen.contains("It began at 28.")
+}
+
+// The true profile stays hidden. Numbers of one length leave the heading's layout the same.
+type FourDigits = MirrorNumber where 1000 <= it <= 9999
+
+// Returns all the text and styles on the screen, but for the mirror's number.
+fn appearance(keys: Str, current: Game) -> List<List<(Text, Style)>> {
+  rows = frame_after(keys, App { game: current }).runs()
+  rows.map(
+    row => row.map(run => (run.text.replace("mirror {current.number}", "mirror"), run.style))
+  )
+}
+
+test "until the end, no screen or dialog tells apart two mirrors that test alike" (
+  number: FourDigits,
+  other_number: FourDigits,
+  turns: Turns,
+) {
+  for count in 0..=turns.size {
+    current = game_after(turns[..count], number)
+    for keys in ["", "f", "?"] {
+      expect appearance(keys, current) == appearance(keys, game.disguised(current, other_number))
+    }
+  }
+}
+
+test "two warm mirrors can look the same, and yet end with different profiles" {
+  current = game_after([:long_w, :short], 1000)
+  other = game.disguised(current, 2000)
+  expect appearance("", current) == appearance("", other)
+  expect heights(frame_after("fy", App { game: current }).text(), "True height")
+    != heights(frame_after("fy", App { game: other }).text(), "True height")
 }

@@ -73,3 +73,18 @@ fn draw_strokes(edit frame: Frame, top: Int) {
     }
   }
 }
+
+// The workshop shows no more than a test would. Nothing calls this, since it's only here to be
+// proved.
+pub fn keeps_secret(a: Game, b: Game, background: Frame) -> ProofOnly<Bool> {
+  claim result
+
+  var first = copy background, second = copy background
+  draw(edit first, a)
+  draw(edit second, b)
+  proof_only(
+    if not a.is_finished and not b.is_finished and game.look_alike(a, b) {
+      identical(first, second)
+    }
+  )
+}
