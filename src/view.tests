@@ -27,6 +27,17 @@ fn figures(screen: Str, label: Str) -> Text {
   line.trim().trim_prefix(label).words().list().first_items(7).join(" ")
 }
 
+const cold_screen: Str = embed "screens/cold.txt"
+const warm_screen: Str = embed "screens/warm.txt"
+const star_party_screen: Str = embed "screens/star_party.txt"
+
+// A change that adds anything to a screen has to add it to these files, where a reviewer sees it.
+test "each screen shows this, and nothing more" {
+  expect screen_after("").lines() == cold_screen.lines()
+  expect screen_after("11").lines() == warm_screen.lines()
+  expect screen_after("14c24c3fy").lines() == star_party_screen.lines()
+}
+
 test "the first screen has a cold test, the strokes and the time" {
   screen = screen_after("")
   expect screen.contains("COLD TEST") and screen.contains("Evening 1 of 3, 12 turns left")
