@@ -38,13 +38,25 @@ pub fn above_lowest(heights: Rings) -> Rings {
   by_ring(ring => heights[ring] - lowest)
 }
 
+// Adds up the squared difference in height of every pair of rings, among the first `count`.
+spec fn squared_differences(heights: Rings, count: Int) -> Int {
+  claim result >= 0
+
+  if not 1 < count <= ring_count { return 0 }
+  last = heights[count - 1]
+  squared_differences(heights, count - 1)
+    + heights[..count - 1].sum(other => (last - other) * (last - other))
+}
+
 // Adds up the squared difference in height of every pair of rings.
 fn unevenness(heights: Rings) -> Int {
   claim result >= 0 and (result == 0) == is_level(heights)
+  claim result == squared_differences(heights, ring_count)
 
   var total = 0
   for outer in 1..ring_count {
     invariant total >= 0
+    invariant total == squared_differences(heights, outer)
     invariant (total == 0) == every ring in 0..outer { heights[ring] == heights[0] }
 
     total += heights[..outer].sum(inner => (heights[outer] - inner) * (heights[outer] - inner))
@@ -56,6 +68,7 @@ fn unevenness(heights: Rings) -> Int {
 // Heights are measured from the ideal curve, so a level profile is a perfect mirror.
 pub fn score(heights: Rings) -> Score {
   claim (result == 100) == is_level(heights)
+  claim result == 40_000 / (400 + squared_differences(heights, ring_count))
 
   100 * half_score_unevenness / (half_score_unevenness + unevenness(above_lowest(heights)))
 }

@@ -15,6 +15,15 @@ test "lowering every ring equally leaves the score as it was" (
     == score(by_ring(ring => Int(heights[ring])))
 }
 
+test "the score counts every pair of rings once" (heights: [i8; ring_count]) {
+  var both_ways = 0
+  for a in heights {
+    for b in heights { both_ways += (Int(a) - b).pow(2) }
+  }
+
+  expect score(by_ring(ring => Int(heights[ring]))) == 40_000 / (400 + both_ways / 2)
+}
+
 test "a taller hill scores less, wherever it is" {
   ring = each(0..ring_count)
   var heights = [0; ring_count]
