@@ -68,6 +68,18 @@ test "a mirror's number decides its luck, and every grip comes up" {
   expect after(7, moves).grips.has(each(Grip.all))
 }
 
+test "a stroke on a warm mirror is as likely to cut light, steady or deep" {
+  var counts = [0; 3]
+  for number in 0..1000 {
+    grips = after(MirrorNumber(number), List.filled(4, Move.polish(:short))).grips
+    expect grips[0] == :steady
+    for grip in grips[1..] { counts[Int(grip)] += 1 }
+  }
+
+  // A fair count is 1,000, with a standard deviation of 26.
+  expect counts.all(count => 920 <= count <= 1080)
+}
+
 // The players below keep the game honest as a game: heat has to matter, and skill has to pay.
 
 fn minus_wear(heights: Rings, chosen: Stroke) -> Rings {

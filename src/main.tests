@@ -44,6 +44,15 @@ test "a mirror can be chosen by its number" {
   expect main() == 0 and Stdout.out.contains("mirror 4294967295")
 }
 
+test "a random mirror is numbered 1 to 9999" {
+  run_as_written()
+  (draw, number) = each((0, 1), (9998, 9999))
+  Random.below.answer_next(draw)
+  Stdin.after(1s, "q")
+  expect main() == 0 and Stdout.out.contains("mirror {number}\x1b")
+  expect Random.below.calls[0].args.n == 9999
+}
+
 test "a mirror number that's out of range is refused" {
   run_as_written()
   Env.arguments = ["--mirror", each("-1", "4294967296", "big")]

@@ -115,6 +115,7 @@ test "after the star party there's the same mirror again, or the next one" {
   expect screen_after("3fyn").contains("mirror 2")
     and screen_after("3fyn").contains("12 turns left")
   expect screen_after("3rn") == screen_after("3")
+  expect screen_after("fyn", 4_294_967_295) == screen_after("", 0)
 }
 
 test "a terminal that's too small says so, and no turn is played unseen" {
