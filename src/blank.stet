@@ -37,6 +37,7 @@ fn faults(edit rng: Rng) -> List<Stroke> {
 // Returns the surface that these strokes would make perfect.
 fn undo(strokes: [Stroke]) -> Rings {
   claim perfects(strokes, result)
+  claim every ring in 0..ring_count { 0 <= result[ring] <= 5 * strokes.size }
 
   shape.by_ring(ring => strokes.sum(undone => undone.wear[ring]))
 }
@@ -45,6 +46,7 @@ fn undo(strokes: [Stroke]) -> Rings {
 pub fn surface(edit rng: Rng) -> Rings {
   claim shape.score(result) <= max_starting_score
   claim can_be_perfected(result)
+  claim every ring in 0..ring_count { 0 <= result[ring] <= 40 }
 
   loop {
     candidate = undo(faults(edit rng))

@@ -47,6 +47,14 @@ pub type Game {
   claim if @mirror.is_cold() { shape.is_same_shape(@last_cold_readings, @mirror.surface) }
   claim shape.counts_from_lowest(@last_cold_readings)
 
+  // Heights and heat stay small, so that no move can overflow, and the score is far from it.
+  claim @grips.size <= @turns.size
+  claim every ring in 0..ring_count {
+    0 <= @starting_surface[ring] <= 40
+      and -7 * @turns.size <= @mirror.surface[ring] <= 40
+      and @mirror.heat[ring] <= 7 * @turns.size
+  }
+
 pub fn Game.new(number: MirrorNumber) -> Game {
   claim result.turns.is_empty() and not result.is_finished and result.is_cold()
   claim result.number == number and result.starting_surface == result.mirror.surface
@@ -61,6 +69,7 @@ pub fn Game.new(number: MirrorNumber) -> Game {
 }
 
 pub fn Game.readings(self) -> Rings {
+  claim never panics
   claim if @is_cold() { shape.is_same_shape(result, @mirror.surface) }
 
   // Each ring reads too high by just its own swelling. Heights count from the lowest ring, so they
@@ -96,6 +105,8 @@ pub fn Game.warmth(self) -> [Warmth; ring_count] {
 }
 
 pub fn Game.play(edit self, move: Move) {
+  claim never panics
+
   // No move puts glass back, and only a stroke takes it off.
   claim every ring in 0..ring_count { @mirror.surface[ring] <= (old @mirror.surface)[ring] }
   claim if move is not :polish(_) { @mirror.surface == old @mirror.surface }

@@ -24,6 +24,12 @@ test "the score counts every pair of rings once" (heights: [i8; ring_count]) {
   expect score(by_ring(ring => Int(heights[ring]))) == 40_000 / (400 + both_ways / 2)
 }
 
+// Game's claims keep every height between these two.
+test "the roughest mirrors that a game could end with can be scored" {
+  is_high = each(1..127)  // a bit for each ring
+  expect score(by_ring(ring => if (is_high >> ring) % 2 == 1 { 40 } else { -84 })) == 0
+}
+
 test "a taller hill scores less, wherever it is" {
   ring = each(0..ring_count)
   var heights = [0; ring_count]
