@@ -2,23 +2,24 @@
 // gives nothing away.
 import extra/tui { Frame, Style }
 import ./chart { faint }
-import ./game { Game, turn_count, turns_per_evening }
+import ./game { turn_count, turns_per_evening }
 import ./shape { Rings }
+import ./stroke { Stroke }
 
 const first_hour = 7
 
 // Lists this evening's turns, so that the strokes since the last cold test can be counted.
-pub fn draw(edit frame: Frame, column: Int, top: Int, current: Game) {
+pub fn draw(edit frame: Frame, column: Int, top: Int, turns: [Stroke?]) {
   frame.put(column, top, "Tonight's notes", Style { underline: true })
-  first_turn = current.turns.size / turns_per_evening * turns_per_evening
+  first_turn = turns.size / turns_per_evening * turns_per_evening
   for hour in 0..turns_per_evening {
     row = top + 1 + hour
     turn = first_turn + hour
     frame.put(column, row, "{first_hour + hour} pm".pad_start(5), faint)
-    if turn == current.turns.size {
+    if turn == turns.size {
       frame.put(column + 7, row, "your move", Style { color: :green })
-    } else if turn < current.turns.size {
-      frame.put(column + 7, row, current.turns[turn]?.title else "Let it cool", Style {})
+    } else if turn < turns.size {
+      frame.put(column + 7, row, turns[turn]?.title else "Let it cool", Style {})
     }
   }
 }

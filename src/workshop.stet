@@ -4,7 +4,7 @@ import ./chart { faint }
 import ./game { Game, Warmth }
 import ./notebook
 import ./ronchi
-import ./shape
+import ./shape { Rings, ring_count }
 import ./stroke { Stroke }
 
 const strokes_row = chart.height + 4
@@ -22,37 +22,44 @@ pub fn draw(edit frame: Frame, current: Game) {
   claim before chart.draw_bars(_, _, heights, _) { heights == current.readings() }
   claim before ronchi.draw(_, _, heights, _) { heights == current.readings() }
 
-  draw_test(edit frame, current)
+  // The helpers get what the player knows and not the game, which keeps `keeps_secret` easy to
+  // prove.
+  draw_test(
+    edit frame,
+    current.readings(),
+    current.warmth(),
+    current.is_cold(),
+    current.last_cold_readings,
+  )
   draw_strokes(edit frame, strokes_row)
-  notebook.draw(edit frame, chart.side_column, strokes_row + 2, current)
+  notebook.draw(edit frame, chart.side_column, strokes_row + 2, current.turns)
   advice = notebook.advice(current.turns.size, current.is_cold(), current.readings())
   frame.put(0, strokes_row + Stroke.all.size + 1, advice, Style { italic: true })
 }
 
-fn draw_test(edit frame: Frame, current: Game) {
-  warmth = current.warmth()
+fn draw_test(
+  edit frame: Frame,
+  readings: Rings,
+  warmth: [Warmth; ring_count],
+  is_cold: Bool,
+  last_cold_readings: Rings,
+) {
   looks = shape.by_ring(ring => warmth_look(warmth[ring]))
-  chart.draw_bars(edit frame, 0, current.readings(), shape.by_ring(ring => looks[ring].1))
-  ronchi.draw(edit frame, chart.side_column, current.readings(), Style {
-    color: if current.is_cold() { :cyan } else { :yellow },
+  chart.draw_bars(edit frame, 0, readings, shape.by_ring(ring => looks[ring].1))
+  ronchi.draw(edit frame, chart.side_column, readings, Style {
+    color: if is_cold { :cyan } else { :yellow },
   })
 
-  if current.is_cold() {
+  if is_cold {
     frame.put(0, 0, "COLD TEST", Style { color: :cyan, bold: true })
     frame.put(0, 1, "reads true", faint)
   } else {
     frame.put(0, 0, "WARM TEST", Style { color: :yellow, bold: true })
     frame.put(0, 1, "misleading", faint)
-    chart.draw_figures(
-      edit frame,
-      chart.height + 2,
-      "Last cold test",
-      current.last_cold_readings,
-      faint,
-    )
+    chart.draw_figures(edit frame, chart.height + 2, "Last cold test", last_cold_readings, faint)
   }
 
-  chart.draw_figures(edit frame, chart.height, "Reading", current.readings(), Style { bold: true })
+  chart.draw_figures(edit frame, chart.height, "Reading", readings, Style { bold: true })
   frame.put(0, chart.height + 1, "Heat", Style {})
   for ring, (mark, style) in looks {
     chart.draw_cell(edit frame, chart.height + 1, ring, mark, style)
@@ -77,14 +84,16 @@ fn draw_strokes(edit frame: Frame, top: Int) {
 // The workshop shows no more than a test would. Nothing calls this, since it's only here to be
 // proved.
 pub fn keeps_secret(a: Game, b: Game, background: Frame) -> ProofOnly<Bool> {
+  proved require not a.is_finished and not b.is_finished and game.look_alike(a, b)
+
   claim result
+
+  // These steps keep the proof short, so that it survives an edit to the drawing.
+  prove a.is_cold() == b.is_cold() and identical(a.warmth(), b.warmth())
+  prove identical(a.readings(), b.readings())
 
   var first = copy background, second = copy background
   draw(edit first, a)
   draw(edit second, b)
-  proof_only(
-    if not a.is_finished and not b.is_finished and game.look_alike(a, b) {
-      identical(first, second)
-    }
-  )
+  proof_only(identical(first, second))
 }
