@@ -120,6 +120,16 @@ test "waiting beats trusting a warm test, and keeping count beats both" {
   expect average_score(:always_waits) + 5 <= average_score(:keeps_count)
 }
 
+// Returns a new game with a mirror that wouldn't be dealt.
+pub fn starting_with(surface: Rings) -> Game {
+  Game {
+    ..Game(1),
+    mirror: Mirror(surface),
+    starting_surface: surface,
+    last_cold_readings: shape.above_lowest(surface),
+  }
+}
+
 // Returns a game that gives the same tests as `original` and feels the same to the hand. All that's
 // hidden is dealt afresh: how much of each reading is heat, how much glass has gone, and the luck.
 pub fn disguised(original: Game, number: MirrorNumber) -> Game {

@@ -221,6 +221,18 @@ test "each bar has the color of its ring's heat" {
     == [(2, :red), (1, :yellow), (4, :cyan)]
 }
 
+test "the bands are yellow while the mirror is warm" {
+  (keys, color) = each(("", tui.Color.cyan), ("1", tui.Color.yellow))
+  top_row = frame_after(keys, App(1)).runs()[2]
+  expect top_row.first_where(run => run.text.contains("⣿"))?.style.color == color
+}
+
+test "the advice calls a mirror level only once a cold test has shown it" {
+  app = App { game: game.starting_with(Stroke.wide_circles.wear) }
+  expect not frame_after("3", app).text().contains("Dead level")
+  expect frame_after("3c", app).text().contains("Dead level")
+}
+
 test "the star party's pictures and scores are those of its two rows of figures" (
   number: MirrorNumber,
   turns: Turns,
