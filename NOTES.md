@@ -3,6 +3,10 @@
 ## Open questions
 None blocks play. SPEC.md gives no numbers, so the rings, strokes, evenings and scoring are our own.
 
+Should a score of 100 be within reach on every mirror? Rule 7 is about the mirror's shape. Twelve
+turns have room for only six strokes on a cold mirror, and a mirror's number fixes the luck of the
+rest, so they may not cut steadily. We've left it so.
+
 ## Rules that must always hold
 1. Polishing only ever takes glass off, in whole units. On a cold mirror, a stroke takes off
    exactly what the screen says it will.
@@ -12,7 +16,8 @@ None blocks play. SPEC.md gives no numbers, so the rings, strokes, evenings and 
 4. My score depends on shape alone. Lowering every ring equally makes no difference, and only the
    exact curve scores 100.
 5. I get all my turns and no more, and once the mirror is finished nothing changes it.
-6. I don't see the true profile or its score until I've finished.
+6. I don't see the true profile or its score until I've finished. Until then, no screen shows more
+   than a test would, and only a cold test reads true.
 7. Every mirror that I'm handed needs work, and eight steady strokes can make it perfect.
 
 ## Other rules that a player would notice
@@ -24,6 +29,8 @@ None blocks play. SPEC.md gives no numbers, so the rings, strokes, evenings and 
 - Half of a stroke's heat stays in the ring that was cut and a quarter goes to each side, rounded up.
   Heat builds up while you polish, and a rest leaves a sixth of it, rounded down.
 - A ring is marked ~ if it has swollen by 1 to 3 units, and ~~~ if by more.
+- "Last cold test" shows while the mirror is warm. It has the readings from when the mirror was last
+  cold, whether that was at the start, after a rest or after a night.
 - Resting a cold mirror still takes a turn.
 - Mirrors are numbered 0 to 4294967295, and the one after the last is 0. A random one is 1 to 9999.
 - While the terminal is smaller than 80 by 24, the game waits, and no key plays a turn.

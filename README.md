@@ -57,18 +57,41 @@ or half less. If you always wait you'll run out of turns, and if you believe a w
 a hole.
 
 ## What's proved
-- No move adds glass to any ring, and a stroke on a cold mirror takes off exactly its listed wear.
+- No move adds glass to any ring. A stroke on a cold mirror takes off exactly its listed wear, and
+  one on a warm mirror takes off that, or half more, or half less.
 - Cooling, by choice or overnight, never changes the true shape, and nor does finishing.
-- Every stroke leaves heat, a rest lessens it in every warm ring, and a cold mirror's readings have
-  its true shape.
-- Two profiles that differ by the same amount in every ring get the same score, and only a level one
-  scores 100. The final profile and score are those of the true surface.
-- A stroke or a rest takes one turn. The game ends only at the twelfth, or when you finish, and after
-  that no move changes anything. The game gives out its outcome only once it has ended.
+- Every stroke adds heat, by the amounts in NOTES.md. A rest leaves a sixth of it, and each evening
+  starts cold.
+- A ring reads too high by just its own swelling, so a cold mirror's readings have its true shape.
+  A ring counts as warm from a swelling of 1, and as hot from 4.
+- The last cold test is brought up to date whenever the mirror is cold, and never while it's warm.
+- The score follows the formula in NOTES.md. Two profiles that differ by the same amount in every
+  ring get the same score, and only a level one scores 100. The final profile and score are those of
+  the true surface, and the starting ones are those of the mirror that was dealt.
+- A stroke or a rest takes one turn, and no move panics. The game ends only at the twelfth turn, or
+  when you finish, and after that no move changes anything. The game gives out its outcome only once
+  it has ended.
+- For every mirror that's dealt, there are eight strokes that make it perfect if they all cut
+  steadily. That doesn't promise a score of 100 in twelve turns, where some of them have to be warm.
+- The workshop shows no more than a test would. Two unfinished games with the same turns, readings,
+  heat marks and last cold test are drawn just the same, whatever their true shapes. This covers the
+  chart, the bands, the figures, the strokes, the notes and the advice.
+- The workshop's bars and bands are drawn from the latest readings. The star party's are drawn from
+  the final profile, and Saturn from the final score. These proofs stop at the numbers that each
+  picture is given.
 
-That a new mirror scores 30 or less is checked each time that one is dealt.
+The proofs about dealing, scoring and drawing cover the calls that return. The score would overflow
+at heights near a billion. Heights are proved to stay between -84 and 40, and scoring is tested at
+those limits.
 
-Only tested: that eight steady strokes can perfect a new mirror (the first 100 mirrors), how much a
-warm stroke takes off, that each evening starts cold, that careful play scores better, and all of
-the screens, pictures and keys, including that they show these numbers and hide the score until the
-end.
+That a new mirror scores 30 or less is checked each time that one is dealt. The build refuses a
+screen that calls the scoring function for itself.
+
+## What's only tested
+- That the heading, the list of keys and the dialogs give nothing away. Generated games are compared
+  with others that test alike and differ in all that's hidden.
+- That the figures, heat marks, scores and advice on the screen are the game's, and that the pictures
+  match the figures. Three whole screens are compared with the files in src/screens.
+- What the pictures look like, what each key does, and the exit codes.
+- That a warm stroke's three outcomes are equally likely, and that careful play scores better.
+- That dealing finds a mirror, and doesn't go on passing them over.
