@@ -64,6 +64,13 @@ test "a ring is marked ~ up to a swelling of 3, and ~~~ from 4" {
   expect figures(screen_after("11"), "Heat") == "~~~ ~~~ ~ · · · ·"  // 6 4 2 0 0 0 0
 }
 
+test "strokes that warm the whole mirror still distort its test" {
+  keys = each("135", "153", "315", "351", "513", "531")
+  warm = screen_after(keys, 4)
+  expect warm.contains("WARM TEST")
+  expect heights(warm, "Reading") != heights(screen_after(keys + "fy", 4), "True height")
+}
+
 test "cooling shows that a stroke took off just what its row said" {
   offered = each(Stroke.all)
   before =
