@@ -70,7 +70,9 @@ pub fn Game.new(number: MirrorNumber) -> Game {
 
 pub fn Game.readings(self) -> Rings {
   claim never panics
-  claim if @is_cold() { shape.is_same_shape(result, @mirror.surface) }
+
+  // A cold test reads true, and a warm one never does.
+  claim shape.is_same_shape(result, @mirror.surface) == @is_cold()
 
   // Each ring reads too high by just its own swelling. Heights count from the lowest ring, so they
   // don't tell how much glass has gone.
