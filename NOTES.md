@@ -27,7 +27,8 @@ rest, so they may not cut steadily. We've left it so.
   all of its rings. The half that's added or taken away is rounded down. You only learn how the
   strokes went at the end.
 - Half of a stroke's heat stays in the ring that was cut and a quarter goes to each side, rounded up.
-  Heat builds up while you polish, and a rest leaves a sixth of it, rounded down.
+  Heat builds up while you polish, and a rest leaves a sixth of it, rounded down. If a stroke would
+  leave every ring equally swollen, the edge swells by a unit less, so that the test still misleads.
 - A ring is marked ~ if it has swollen by 1 to 3 units, and ~~~ if by more.
 - "Last cold test" shows while the mirror is warm. It has the readings from when the mirror was last
   cold, whether that was at the start, after a rest or after a night.

@@ -62,8 +62,9 @@ a hole.
 - Cooling, by choice or overnight, never changes the true shape, and nor does finishing.
 - Every stroke adds heat, by the amounts in NOTES.md. A rest leaves a sixth of it, and each evening
   starts cold.
-- A ring reads too high by just its own swelling, so a cold mirror's readings have its true shape.
-  A ring counts as warm from a swelling of 1, and as hot from 4.
+- A test adds each ring's swelling to its height, and then counts from the lowest. The readings have
+  the true shape if the mirror is cold, and never if it's warm. A ring counts as warm from a
+  swelling of 1, and as hot from 4.
 - The last cold test is brought up to date whenever the mirror is cold, and never while it's warm.
 - The score follows the formula in NOTES.md. Two profiles that differ by the same amount in every
   ring get the same score, and only a level one scores 100. The final profile and score are those of

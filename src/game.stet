@@ -47,6 +47,11 @@ pub type Game {
   claim if @mirror.is_cold() { shape.is_same_shape(@last_cold_readings, @mirror.surface) }
   claim shape.counts_from_lowest(@last_cold_readings)
 
+  // Heat is never even. A rest can't make it so, since an evening is too short to build up enough
+  // for both the center and the edge to stay warm.
+  claim @mirror.is_cold() or not shape.is_level(@mirror.heat)
+  claim @mirror.is_cold() or @mirror.heat[0] + @mirror.heat[ring_count - 1] < 6 * (@turns.size % 4)
+
   // Heights and heat stay small, so that no move can overflow, and the score is far from it.
   claim @grips.size <= @turns.size
   claim every ring in 0..ring_count {
@@ -106,6 +111,16 @@ pub fn Game.warmth(self) -> [Warmth; ring_count] {
   })
 }
 
+// Whether `after` is `before` with `warming` added. If that would swell every ring equally, the
+// edge swells by a unit less.
+spec fn builds_up(before: Rings, warming: Rings, after: Rings) -> Bool {
+  is_even = every ring in 0..ring_count { before[ring] + warming[ring] == before[0] + warming[0] }
+  every ring in 0..ring_count {
+    lost = if is_even and ring == ring_count - 1 { 1 } else { 0 }
+    after[ring] == before[ring] + warming[ring] - lost
+  }
+}
+
 pub fn Game.play(edit self, move: Move) {
   claim never panics
 
@@ -133,9 +148,9 @@ pub fn Game.play(edit self, move: Move) {
   } else if @turns.size % 4 == 0 {
     @is_cold()
   } else if move is :polish(chosen) {
-    not @is_cold() and @grips.last() is some(grip) and every ring in 0..ring_count {
-      @mirror.heat[ring] == (old @mirror.heat)[ring] + stroke.heat_from(chosen.cut(grip))[ring]
-    }
+    not @is_cold()
+      and @grips.last() is some(grip)
+      and builds_up(old @mirror.heat, stroke.heat_from(chosen.cut(grip)), @mirror.heat)
   } else {
     every ring in 0..ring_count { @mirror.heat[ring] == (old @mirror.heat)[ring] / 6 }
   }
@@ -172,6 +187,9 @@ pub fn Game.play(edit self, move: Move) {
 
   @is_finished = @turns.size == turn_count
   if @turns.size % turns_per_evening == 0 { @mirror.rest_overnight() }
+
+  // This is why the test can't overflow. Without it, that proof takes a long search.
+  prove every ring in 0..ring_count { -84 <= @mirror.surface[ring] <= 40 }
   if @mirror.is_cold() { @last_cold_readings = @mirror.readings() }
 }
 

@@ -31,13 +31,16 @@ pub fn Mirror.polish(edit self, chosen: Stroke, warm_grip: Grip) -> Grip {
     every ring in 0..ring_count { @surface[ring] == (old @surface)[ring] - chosen.wear[ring] }
   }
 
-  claim not @is_cold()
+  claim not @is_cold() and not shape.is_level(@heat)
 
   grip = if @is_cold() { Grip.steady } else { warm_grip }
   cut = chosen.cut(grip)
   warming = stroke.heat_from(cut)
   @surface = shape.by_ring(ring => @surface[ring] - cut[ring])
   @heat = shape.by_ring(ring => @heat[ring] + warming[ring])
+
+  // An even swelling wouldn't distort the test, so the edge loses a unit to the air.
+  if @heat.all(swelling => swelling == @heat[0]) { @heat[ring_count - 1] -= 1 }
   grip
 }
 
