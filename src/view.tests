@@ -234,6 +234,12 @@ test "the bands are yellow while the mirror is warm" {
   expect top_row.first_where(run => run.text.contains("⣿"))?.style.color == color
 }
 
+test "a mirror with a low hill in its center doesn't show a perfect one's bands" {
+  (flawed, perfect) = (screen_after("cc472c431245"), screen_after("14c24c3c24c7"))
+  expect figures(flawed, "True height") == "2 2 1 0 0 0 0"
+  expect crop(flawed, bands_area) != crop(perfect, bands_area)
+}
+
 test "the advice calls a mirror level only once a cold test has shown it" {
   app = App { game: game.starting_with(Stroke.wide_circles.wear) }
   expect not frame_after("3", app).text().contains("Dead level")
