@@ -18,3 +18,22 @@ test "a ring that's out of line bends the bands" {
   heights[each(0..ring_count)] = each(-2, 2)
   expect not has_straight_bands(heights)
 }
+
+// A bend that's too slight to move a dot isn't seen, so the tests below look at what's drawn.
+fn picture(heights: Rings) -> Text {
+  var frame = Frame.new((columns, rows))
+  draw(edit frame, 0, heights, Style {})
+  frame.text()
+}
+
+// These are the faintest faults that there are.
+test "of the profiles with no step above a unit, only the level one looks perfect" {
+  var heights = [0; ring_count]
+  for ring in 1..ring_count { heights[ring] = heights[ring - 1] + each(-1, 0, 1) }
+  expect (picture(heights) == picture([0; ring_count])) == (heights == [0; ring_count])
+}
+
+test "a profile of any roughness looks perfect just when it's level" (heights: [i8; ring_count]) {
+  looks_perfect = picture(shape.by_ring(ring => Int(heights[ring]))) == picture([0; ring_count])
+  expect looks_perfect == heights.all(height => height == heights[0])
+}
