@@ -7,17 +7,17 @@ comes off, and a warm mirror gives misleading readings.
 ```text
  One More Polishing Session  mirror 1             Evening 1 of 3, 10 turns left
 
- WARM TEST      24 ┤                                          ⣀⡤⠒⠚⢹⣿⣿⡏⠓⠒⢤⣀
+ WARM TEST      24 ┤                                          ⣀⠤⠒⠚⢹⣿⣿⡏⠓⠒⠤⣀
  misleading        │                                       ⢀⣴⣾⣿   ⢸⣿⣿⡇   ⣿⣷⣦⡀
-                16 ┤                    ▄▄▄▄▄             ⢠⠎⣿⣿⣿⣷⣤⡄ ⣿⣿ ⢠⣤⣾⣿⣿⣿⠱⡄
-                   │     ▆▆▆▆▆▄▄▄▄▄▄▄▄▄▄█████            ⢠⠃ ⣿⡿⠋⢹⡿  ⣿⣿  ⢿⡏⠙⢿⣿ ⠘⡄
-                 8 ┤▄▄▄▄▄█████████████████████████       ⡞  ⡏  ⣿⡇  ⢻⡟  ⢸⣿  ⢹  ⢳
-                   │██████████████████████████████       ⡇   ⢸ ⣿⡇ ⠆⢸⡇⠰ ⢸⣿ ⡇   ⢸
-                 0 ┤███████████████████████████████████  ⢧  ⣇  ⣿⡇  ⣼⣧  ⢸⣿  ⣸  ⡼
-                   └ center ───────────────────── edge   ⠘⡄ ⣿⣷⣄⣸⣷  ⣿⣿  ⣾⣇⣠⣾⣿ ⢠⠃
- Reading              6   11   10   10   14    8    0     ⠘⢆⣿⣿⣿⡿⠛⠃ ⣿⣿ ⠘⠛⢿⣿⣿⣿⡰⠃
+                16 ┤                    ▄▄▄▄▄             ⢠⢾⣿⣿⣿⣤⣤⡄ ⣿⣿ ⢠⣤⣤⣿⣿⣿⡷⡄
+                   │     ▆▆▆▆▆▄▄▄▄▄▄▄▄▄▄█████            ⢠⠃⢸⣿⡿⠋⢹⡿ ⢀⣿⣿⡀ ⢿⡏⠙⢿⣿⡇⠘⡄
+                 8 ┤▄▄▄▄▄█████████████████████████       ⡞ ⢸⡟⢀ ⣾⡇ ⠈⢻⡟⠁ ⢸⣷ ⡀⢻⡇ ⢳
+                   │██████████████████████████████       ⡇ ⢸⡇⢸ ⣿⡁ ⠆⢸⡇⠰ ⢈⣿ ⡇⢸⡇ ⢸
+                 0 ┤███████████████████████████████████  ⢧ ⢸⣧⠈ ⢿⡇ ⢀⣼⣧⡀ ⢸⡿ ⠁⣼⡇ ⡼
+                   └ center ───────────────────── edge   ⠘⡄⢸⣿⣷⣄⣸⣷ ⠈⣿⣿⠁ ⣾⣇⣠⣾⣿⡇⢠⠃
+ Reading              6   11   10   10   14    8    0     ⠘⢾⣿⣿⣿⠛⠛⠃ ⣿⣿ ⠘⠛⠛⣿⣿⣿⡷⠃
  Heat                 ~    ~    ~    ~    ~    ~    ~      ⠈⠻⢿⣿   ⢸⣿⣿⡇   ⣿⡿⠟⠁
- Last cold test       8   12    9   10   16    9    0         ⠉⠓⠤⢤⣸⣿⣿⣇⡤⠤⠚⠉
+ Last cold test       8   12    9   10   16    9    0         ⠉⠒⠤⢤⣸⣿⣿⣇⡤⠤⠒⠉
                                                          Straight means perfect
  1 Center rub        -4   -2    ·    ·    ·    ·    ·
  2 Tight circles     -1   -4   -2    ·    ·    ·    ·

@@ -37,6 +37,9 @@ fn slope(heights: Rings, radius: F64) -> F64 {
     + step_up_to(heights, min(ring + 1, ring_count - 1)) * fraction
 }
 
+// Each step is drawn a unit steeper than it is, or the smallest might not move a single dot.
 fn step_up_to(heights: Rings, ring: Int) -> F64 {
-  if ring == 0 { 0.0 } else { F64(heights[ring] - heights[ring - 1]) }
+  if ring == 0 { return 0.0 }
+  step = heights[ring] - heights[ring - 1]
+  F64(step + step.sign())
 }

@@ -1,16 +1,16 @@
  One More Polishing Session  mirror 1             Evening 1 of 3, 12 turns left
 
- COLD TEST      24 ┤                                          ⣀⠤⠒⠚⢹⣿⣿⡏⠓⠒⠤⣀
- reads true        │                                       ⢀⣴⣾⣿   ⢸⣿⣿⡇   ⣿⣷⣦⡀
-                16 ┤                    █████             ⢠⢾⣿⣿⣿⣤⣤⡄ ⣿⣿ ⢠⣤⣤⣿⣿⣿⡷⡄
-                   │     █████▂▂▂▂▂▄▄▄▄▄█████▂▂▂▂▂       ⢠⠃⢸⣿⡿⠋⢡⣿⠁⢀⣿⣿⡀⠈⣿⡌⠙⢿⣿⡇⠘⡄
-                 8 ┤██████████████████████████████       ⡞ ⢸⡟⢠⠂⣸⡇ ⠈⢻⡟⠁ ⢸⣇⠐⡄⢻⡇ ⢳
-                   │██████████████████████████████       ⡇ ⢸⡇⢸ ⣿   ⢸⡇   ⣿ ⡇⢸⡇ ⢸
-                 0 ┤███████████████████████████████████  ⢧ ⢸⣧⠘⠄⢹⡇ ⢀⣼⣧⡀ ⢸⡏⠠⠃⣼⡇ ⡼
-                   └ center ───────────────────── edge   ⠘⡄⢸⣿⣷⣄⡘⣿⡀⠈⣿⣿⠁⢀⣿⢃⣠⣾⣿⡇⢠⠃
- Reading              8   12    9   10   16    9    0     ⠘⢾⣿⣿⣿⠛⠛⠃ ⣿⣿ ⠘⠛⠛⣿⣿⣿⡷⠃
- Heat                 ·    ·    ·    ·    ·    ·    ·      ⠈⠻⢿⣿   ⢸⣿⣿⡇   ⣿⡿⠟⠁
-                                                              ⠉⠒⠤⢤⣸⣿⣿⣇⡤⠤⠒⠉
+ COLD TEST      24 ┤                                          ⣀⠤⠒⠚⣽⣿⣿⣯⠓⠒⠤⣀
+ reads true        │                                       ⢀⣴⣾⡇   ⢿⣿⣿⡿   ⢸⣷⣦⡀
+                16 ┤                    █████             ⢠⣾⣿⣿⣧⣤⣤⡄ ⣿⣿ ⢠⣤⣤⣼⣿⣿⣷⡄
+                   │     █████▂▂▂▂▂▄▄▄▄▄█████▂▂▂▂▂       ⢠⠃⣿⣿⡿⠋⢀⣿⠃⢀⣿⣿⡀⠘⣿⡀⠙⢿⣿⣿⠘⡄
+                 8 ┤██████████████████████████████       ⡞⢠⣿⡟⢠⡇⢸⡏ ⠉⢻⡟⠉ ⢹⡇⢸⡄⢻⣿⡄⢳
+                   │██████████████████████████████       ⡇⢸⣿⡇⢾⡇⢸   ⢸⡇   ⡇⢸⡷⢸⣿⡇⢸
+                 0 ┤███████████████████████████████████  ⢧⠘⣿⣧⠘⡇⢸⣇ ⣀⣼⣧⣀ ⣸⡇⢸⠃⣼⣿⠃⡼
+                   └ center ───────────────────── edge   ⠘⡄⣿⣿⣷⣄⠈⣿⡄⠈⣿⣿⠁⢠⣿⠁⣠⣾⣿⣿⢠⠃
+ Reading              8   12    9   10   16    9    0     ⠘⢿⣿⣿⡟⠛⠛⠃ ⣿⣿ ⠘⠛⠛⢻⣿⣿⡿⠃
+ Heat                 ·    ·    ·    ·    ·    ·    ·      ⠈⠻⢿⡇   ⣾⣿⣿⣷   ⢸⡿⠟⠁
+                                                              ⠉⠒⠤⢤⣻⣿⣿⣟⡤⠤⠒⠉
                                                          Straight means perfect
  1 Center rub        -4   -2    ·    ·    ·    ·    ·
  2 Tight circles     -1   -4   -2    ·    ·    ·    ·

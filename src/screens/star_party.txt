@@ -1,16 +1,16 @@
  One More Polishing Session  mirror 1                            The star party
 
- TRUE PROFILE   12 ┤                                          ⣀⣤⠒⠚⢹⣿⣿⡏⠓⠒⣤⣀
-                   │                                       ⢀⡴⣾⣿⣿  ⠘⣿⣿⠃  ⣿⣿⣷⢦⡀
-                 8 ┤                    ▄▄▄▄▄             ⢠⠎ ⢻⣿⣿⣷  ⣿⣿  ⣾⣿⣿⡟ ⠱⡄
-                   │     █████▄▄▄▄▄     █████▄▄▄▄▄       ⢠⡇   ⠈⣽⡟  ⣿⣿  ⢻⣯⠁   ⢸⡄
-                 4 ┤▄▄▄▄▄█████████████████████████       ⣾⡇    ⣿⡇  ⢿⡿  ⢸⣿    ⢸⣷
-                   │██████████████████████████████       ⣿⡇   ⢸⣿⡇  ⢸⡇  ⢸⣿⡇   ⢸⣿
-                 0 ┤███████████████████████████████████  ⢿⡇    ⣿⡇  ⣾⣷  ⢸⣿    ⢸⡿
-                   └ center ───────────────────── edge   ⠘⡇   ⢀⣻⣧  ⣿⣿  ⣼⣟⡀   ⢸⠃
- True height          3    6    5    4    7    5    0     ⠘⢆ ⣼⣿⣿⡿  ⣿⣿  ⢿⣿⣿⣧ ⡰⠃
- At the start         8   12    9   10   16    9    0      ⠈⠳⢿⣿⣿  ⢠⣿⣿⡄  ⣿⣿⡿⠞⠁
-                                                              ⠉⠛⠤⢤⣸⣿⣿⣇⡤⠤⠛⠉
+ TRUE PROFILE   12 ┤                                          ⣀⡤⠒⠚⢹⣿⣿⡏⠓⠒⢤⣀
+                   │                                       ⢀⡴⣾⣿⣧  ⠸⣿⣿⠇  ⣼⣿⣷⢦⡀
+                 8 ┤                    ▄▄▄▄▄             ⢠⠎ ⣿⣿⣿⣷⠄ ⣿⣿ ⠠⣾⣿⣿⣿ ⠱⡄
+                   │     █████▄▄▄▄▄     █████▄▄▄▄▄       ⢠⠃  ⠈⠉⣹⡟ ⢰⣿⣿⡆ ⢻⣏⠉⠁  ⠘⡄
+                 4 ┤▄▄▄▄▄█████████████████████████       ⣾    ⢀⣿  ⠈⢻⡟⠁  ⣿⡀    ⣷
+                   │██████████████████████████████       ⣿   ⢸⢸⣿   ⢸⡇   ⣿⡇⡇   ⣿
+                 0 ┤███████████████████████████████████  ⢿    ⠈⣿  ⢀⣼⣧⡀  ⣿⠁    ⡿
+                   └ center ───────────────────── edge   ⠘⡄  ⢀⣀⣹⣧ ⠸⣿⣿⠇ ⣼⣏⣀⡀  ⢠⠃
+ True height          3    6    5    4    7    5    0     ⠘⢆ ⣿⣿⣿⡿⠂ ⣿⣿ ⠐⢿⣿⣿⣿ ⡰⠃
+ At the start         8   12    9   10   16    9    0      ⠈⠳⢿⣿⡟  ⢰⣿⣿⡆  ⢻⣿⡿⠞⠁
+                                                              ⠉⠓⠤⢤⣸⣿⣿⣇⡤⠤⠚⠉
                         ⠄ ⠄ ⠄                            Straight means perfect
               ⠄⠁⠄⠅⢅⢕⢅⢕⢅⢕⢅⠕⢅⢕⢅⠕⢅⠅⢅⠅⠄⠅⠄
         ⠄ ⠄⠁⠄⢕⢅⢕⢵⢕⢵⢽⢵⢝⢽⢝⢵⢝⢵⢕⢕⢝⢵⢕⢕⢕⢕⠕⠅⠅⠄⠁  Score 64 of 100
