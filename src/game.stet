@@ -169,6 +169,15 @@ pub fn Game.play(edit self, move: Move) {
     @turns.size == old @turns.size + 1 and @is_finished == (@turns.size == 12)
   }
 
+  // The notes record the move that was made, and keep the earlier ones.
+  claim if not old @is_finished {
+    match move {
+      :polish(chosen) => @turns == old @turns + [some(chosen)]
+      :cool => @turns == old @turns + [none]
+      :finish => @turns == old @turns
+    }
+  }
+
   if @is_finished { return }
   match move {
     :polish(chosen) => {
@@ -204,6 +213,12 @@ pub fn Game.outcome(self) -> Outcome? {
     shape.is_same_shape(revealed.starting_profile, @starting_surface)
       and revealed.starting_score == shape.score(@starting_surface)
       and revealed.grips == @grips
+  }
+
+  // The chart has no room for a ring below 0.
+  claim if result is some(revealed) {
+    shape.counts_from_lowest(revealed.profile)
+      and shape.counts_from_lowest(revealed.starting_profile)
   }
 
   if not @is_finished { return none }
