@@ -294,6 +294,19 @@ test "until the end, no screen or dialog tells apart two mirrors that test alike
   }
 }
 
+// The test above would pass a score that's only shown on a cold mirror, which has nothing to hide.
+test "the heading has the mirror's number and the time, and nothing more" (
+  number: MirrorNumber,
+  turns: Turns,
+) {
+  for used in 0..=turns.size {
+    top_line = screen_after(keys_for(turns[..used]), number).lines()[0].words().list().join(" ")
+    left = if used == 11 { "1 turn" } else { "{12 - used} turns" }
+    expect top_line
+      == "One More Polishing Session mirror {number} Evening {used / 4 + 1} of 3, {left} left"
+  }
+}
+
 test "two warm mirrors can look the same, and yet end with different profiles" {
   current = game_after([:long_w, :short], 1000)
   other = game.disguised(current, 2000)
