@@ -1,6 +1,7 @@
 // A Session runs the view with no terminal.
 import extra/tui { Frame }
 import ./dots
+import ./notebook
 import ./ronchi
 import ./saturn
 import ./shape { Rings, Score, ring_count }
@@ -219,6 +220,27 @@ test "the workshop's bars and bands show the latest test, warm or cold" (
   expect screen.contains("COLD TEST") == current.is_cold()
   expect current.is_cold() or heights(screen, "Last cold test") == current.last_cold_readings
   expect_bars_and_bands(screen, heights(screen, "Reading"))
+}
+
+test "the heat marks, the advice and the warning on finishing are the game's" (
+  number: MirrorNumber,
+  turns: Turns,
+) {
+  current = game_after(turns, number)
+  screen = screen_after(keys_for(turns), number)
+  marks = current.warmth().map(warmth => match warmth {
+    :cold => "·"
+    :warm => "~"
+    :hot => "~~~"
+  })
+
+  expect figures(screen, "Heat") == marks.join(" ")
+  expect screen.lines()[22].trim()
+    == notebook.advice(turns.size, current.is_cold(), current.readings())
+
+  asking = screen_after(keys_for(turns) + "f", number)
+  expect asking.contains("It's cold") == current.is_cold()
+  expect asking.contains("still warm") != current.is_cold()
 }
 
 test "each bar has the color of its ring's heat" {
