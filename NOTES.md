@@ -3,9 +3,20 @@
 ## Open questions
 None blocks play. SPEC.md gives no numbers, so the rings, strokes, evenings and scoring are our own.
 
-Should a score of 100 be within reach on every mirror? Rule 7 is about the mirror's shape. Twelve
-turns have room for only six strokes on a cold mirror, and a mirror's number fixes the luck of the
-rest, so they may not cut steadily. We've left it so.
+Should a score of 100 be within reach on every mirror? On 78 of the 9,999 random ones, such as 187
+and 211, no twelve moves score above 98. Twelve turns have room for only six strokes on a cold
+mirror, and a mirror's number fixes the luck of the rest, so a retry doesn't help. Passing over
+those mirrors would take a search at each deal, and fresh luck would stop a game from repeating.
+
+Should "next mirror" always be a different shape? There are only about 420, and 30 of the random
+mirrors, such as 806, are followed by the same shape, with its own luck. n could skip those.
+
+Should an evening's last stroke distort the next test? SPEC.md says that every stroke does, but here
+the night cools the mirror first. The game could show a warm test before bed.
+
+Is "warm rings read too high" plain enough? It means too high beside the cooler rings. Readings count
+from the lowest ring, so if that's the warmest, the other figures are too low, as after a rim pass
+on mirror 1. The help and the advice could say so.
 
 ## Rules that must always hold
 1. Polishing only ever takes glass off, in whole units. On a cold mirror, a stroke takes off
@@ -32,6 +43,7 @@ rest, so they may not cut steadily. We've left it so.
 - A ring is marked ~ if it has swollen by 1 to 3 units, and ~~~ if by more.
 - "Last cold test" shows while the mirror is warm. It has the readings from when the mirror was last
   cold, whether that was at the start, after a rest or after a night.
+- The bands bend for any profile that isn't level, even if it's only a unit out.
 - Resting a cold mirror still takes a turn.
 - Mirrors are numbered 0 to 4294967295, and the one after the last is 0. A random one is 1 to 9999.
 - While the terminal is smaller than 80 by 24, the game waits, and no key plays a turn.

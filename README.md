@@ -58,7 +58,7 @@ a hole.
 
 ## What's proved
 - No move adds glass to any ring. A stroke on a cold mirror takes off exactly its listed wear, and
-  one on a warm mirror takes off that, or half more, or half less.
+  one on a warm mirror takes off that, or half more, or half less, with the half rounded down.
 - Cooling, by choice or overnight, never changes the true shape, and nor does finishing.
 - Every stroke adds heat, by the amounts in NOTES.md. A rest leaves a sixth of it, and each evening
   starts cold.
@@ -69,11 +69,12 @@ a hole.
 - The score follows the formula in NOTES.md. Two profiles that differ by the same amount in every
   ring get the same score, and only a level one scores 100. The final profile and score are those of
   the true surface, and the starting ones are those of the mirror that was dealt.
-- A stroke or a rest takes one turn, and no move panics. The game ends only at the twelfth turn, or
-  when you finish, and after that no move changes anything. The game gives out its outcome only once
-  it has ended.
+- A stroke or a rest takes one turn and is recorded as it was made, and no move panics. The game
+  ends only at the twelfth turn, or when you finish, and after that no move changes anything. The
+  game gives out its outcome only once it has ended.
 - For every mirror that's dealt, there are eight strokes that make it perfect if they all cut
   steadily. That doesn't promise a score of 100 in twelve turns, where some of them have to be warm.
+  On about one mirror in 130, the best that you can score is 98.
 - The workshop shows no more than a test would. Two unfinished games with the same turns, readings,
   heat marks and last cold test are drawn just the same, whatever their true shapes. This covers the
   chart, the bands, the figures, the strokes, the notes and the advice.
@@ -93,6 +94,7 @@ screen that calls the scoring function for itself.
   with others that test alike and differ in all that's hidden.
 - That the figures, heat marks, scores and advice on the screen are the game's, and that the pictures
   match the figures. Three whole screens are compared with the files in src/screens.
-- What the pictures look like, what each key does, and the exit codes.
+- What the pictures look like, and that only a level profile has straight bands.
+- What each key does, and the exit codes.
 - That a warm stroke's three outcomes are equally likely, and that careful play scores better.
 - That dealing finds a mirror, and doesn't go on passing them over.

@@ -1,5 +1,5 @@
 // The mirrors that a game can start with. Each is a perfect mirror with some strokes undone, so
-// there's always a way back to the curve.
+// there's a way back to the curve if they all cut steadily.
 import random { Rng }
 import ./shape { Rings, ring_count }
 import ./stroke { Stroke }
