@@ -28,6 +28,8 @@ fn figures(screen: Str, label: Str) -> Text {
   line.trim().trim_prefix(label).words().list().first_items(7).join(" ")
 }
 
+fn advice_on(screen: Str) -> Text { screen.lines()[22].trim() }
+
 const cold_screen: Str = embed "screens/cold.txt"
 const warm_screen: Str = embed "screens/warm.txt"
 const star_party_screen: Str = embed "screens/star_party.txt"
@@ -63,6 +65,16 @@ test "the last cold test moves on after a rest, but only if that left the mirror
 test "a ring is marked ~ up to a swelling of 3, and ~~~ from 4" {
   expect figures(screen_after("1"), "Heat") == "~ ~ ~ · · · ·"       // 3 2 1 0 0 0 0
   expect figures(screen_after("11"), "Heat") == "~~~ ~~~ ~ · · · ·"  // 6 4 2 0 0 0 0
+}
+
+test "if the lowest ring swells, the other figures are too low, and the advice allows for that" {
+  (warm, cooled) = (screen_after("5"), screen_after("5c"))
+  expect warm.contains("WARM TEST") and figures(warm, "Reading") == "9 13 10 11 18 10 0"
+  expect figures(warm, "Heat") == "· · · · ~ ~ ~"
+  expect cooled.contains("COLD TEST") and figures(cooled, "Reading") == "12 16 13 14 20 11 0"
+  expect advice_on(cooled) == "Cold again. The next stroke will take off just what it says."
+  expect advice_on(warm)
+    == "Warm rings read high beside cooler ones. A stroke now may cut light or deep."
 }
 
 test "strokes that warm the whole mirror still distort its test" {
@@ -109,6 +121,24 @@ test "finishing asks first, and a dialog costs no turn and hides the strokes' ke
   expect screen_after("f").contains("It's cold") and screen_after("3f").contains("still warm")
   expect screen_after("?").contains("a slice through your mirror")
   expect screen_after(each("3f1cn", "3f\x1b", "3?1cfy?", "3?\x1b")) == screen_after("3")
+}
+
+// Returns the paragraphs inside the help's border, each as one line.
+fn help_on(screen: Str) -> List<Text> {
+  rows = screen.lines().filter_map(line => line.strip_prefix("│")?.strip_suffix("│"))
+  text = rows.map(row => row.trim()).join("\n")
+  text.split_text("\n\n").map(paragraph => paragraph.replace("\n", " "))
+}
+
+test "all of the help shows at 80 by 24, with its keys" {
+  expect help_on(screen_after("?")) == [
+    "The chart is a slice through your mirror, from its center to its edge. It shows how far each ring stands above the ideal curve, counting from the lowest. Get them all level before the star party.",
+    "Each stroke takes off the glass that its row shows. Glass never goes back on, so the only cure for a low ring is to bring down all the others. That costs nothing but time, since only the shape is scored.",
+    "Polishing warms the glass. A warm ring swells, so it reads high beside the cooler ones. Readings count from the lowest ring, so if that one swells, the other figures can be too low.",
+    "A stroke on a warm mirror may take off half more than its row shows, or half less. Cooling takes a turn, but the nights are free: each evening starts with a cold test, whatever you did last.",
+    "escape back  q quit",
+  ]
+  expect screen_after("?\x1b").contains("12 turns left")
 }
 
 test "q quits from every screen" {
@@ -235,8 +265,7 @@ test "the heat marks, the advice and the warning on finishing are the game's" (
   })
 
   expect figures(screen, "Heat") == marks.join(" ")
-  expect screen.lines()[22].trim()
-    == notebook.advice(turns.size, current.is_cold(), current.readings())
+  expect advice_on(screen) == notebook.advice(turns.size, current.is_cold(), current.readings())
 
   asking = screen_after(keys_for(turns) + "f", number)
   expect asking.contains("It's cold") == current.is_cold()
