@@ -15,7 +15,7 @@ pub type MirrorNumber = u32
 
 pub type Move = polish(Stroke) | cool | finish
 
-// All that a hand on the glass can tell.
+// All that a hand on the glass can tell, from the weakest heat mark to the strongest.
 pub type Warmth = cold | warm | hot
 
 // The swelling at which a ring feels hot.
@@ -86,6 +86,16 @@ pub fn Game.readings(self) -> Rings {
     @mirror.surface,
   )
   claim shape.counts_from_lowest(result)
+
+  // Beside a ring with a weaker heat mark, one with a stronger mark reads higher than it truly
+  // stands. The player may be promised no more than this about which way a warm test errs.
+  claim every ring in 0..ring_count {
+    every other in 0..ring_count {
+      if Int(@warmth()[ring]) > Int(@warmth()[other]) {
+        result[ring] - result[other] > @mirror.surface[ring] - @mirror.surface[other]
+      }
+    }
+  }
 
   @mirror.readings()
 }

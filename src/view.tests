@@ -272,6 +272,54 @@ test "the heat marks, the advice and the warning on finishing are the game's" (
   expect asking.contains("still warm") != current.is_cold()
 }
 
+// The ways in which a screen may call something high or low. A warm ring's figure can err either
+// way, so the only sure thing is how it compares with a cooler ring's, which `Game.readings`
+// claims.
+const fair_phrases = [
+  "high beside cooler",
+  "high beside the cooler",
+  // This promises nothing.
+  "can be too low",
+  // These are about the glass, and not about a test's error.
+  "the high rings",
+  "a low ring",
+]
+
+// Returns each other place where the screen calls something high or low, with the words before it.
+fn unfair_promises(screen: Str) -> List<Text> {
+  letters = screen.lower_ascii().char_list().map(c => if c is 'a'..='z' { "{c}" } else { " " })
+  var prose = letters.join("").words().list().join(" ")
+  for phrase in fair_phrases { prose = prose.replace(phrase, "") }
+
+  words = prose.words().list()
+  var found = List<Text>()
+  for index, word in words {
+    if word is "high" | "higher" | "low" | "lower" {
+      found.push(words[..index + 1].last_items(5).join(" "))
+    }
+  }
+
+  found
+}
+
+test "no screen or dialog promises which way a figure errs, except beside a cooler ring's" (
+  number: MirrorNumber,
+  turns: Turns,
+) {
+  for used in 0..=turns.size {
+    screens = ["", "?", "f", "fy"].map(keys => screen_after(keys_for(turns[..used]) + keys, number))
+    expect screens.flat_map(screen => unfair_promises(screen)) == []
+  }
+}
+
+const readme: Str = embed "../README.md"
+
+test "README.md's guide shows a real screen, and promises no more than a screen may" {
+  guide = readme.cut_text("## What's proved").0
+  expect guide.contains("```text\n{screen_after("14").trim_end()}\n```")
+  expect unfair_promises(guide) == []
+}
+
 test "each bar has the color of its ring's heat" {
   bottom_row = frame_after("11", App(1)).runs()[8]
   bars = bottom_row.filter(run => run.text.contains("█"))
