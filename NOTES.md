@@ -14,10 +14,6 @@ mirrors, such as 806, are followed by the same shape, with its own luck. n could
 Should an evening's last stroke distort the next test? SPEC.md says that every stroke does, but here
 the night cools the mirror first. The game could show a warm test before bed.
 
-Is "warm rings read too high" plain enough? It means too high beside the cooler rings. Readings count
-from the lowest ring, so if that's the warmest, the other figures are too low, as after a rim pass
-on mirror 1. The help and the advice could say so.
-
 ## Rules that must always hold
 1. Polishing only ever takes glass off, in whole units. On a cold mirror, a stroke takes off
    exactly what the screen says it will.
@@ -30,6 +26,9 @@ on mirror 1. The help and the advice could say so.
 6. I don't see the true profile or its score until I've finished. Until then, no screen shows more
    than a test would, and only a cold test reads true.
 7. Every mirror that I'm handed needs work, and eight steady strokes can make it perfect.
+8. A ring with a stronger heat mark always reads higher, beside a ring with a weaker one, than it
+   truly stands. Nothing that the game tells me promises more than that about which way a warm test
+   errs.
 
 ## Other rules that a player would notice
 - The score is 40000 / (400 + U), rounded down, where U adds up the squared difference in height of

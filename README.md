@@ -27,7 +27,7 @@ comes off, and a warm mirror gives misleading readings.
  6 Long W            -5   -4   -4   -3   -2   -1    ·     9 pm  your move
  7 Short stroke      -2   -2   -3   -3   -3   -3    ·    10 pm
 
- Warm rings read too high, and a stroke now may cut too lightly or too deep.
+ Warm rings read high beside cooler ones. A stroke now may cut light or deep.
  c let it cool  f finish  ? how to play  q quit
 ```
 
@@ -49,12 +49,15 @@ It needs a terminal of at least 80 by 24, with a font that has block and Braille
 
 ## Playing
 The chart shows how far each of seven rings stands above the ideal curve, counting from the lowest.
-Get them level. You have three evenings of four turns, and the mirror cools completely overnight.
+Get them level. You have three evenings of four turns.
 
-A stroke on a cold mirror takes off exactly what its row shows. It also leaves heat, which makes the
-glass swell and read too high. A stroke on a warm mirror is a gamble, since it may take off half more
-or half less. If you always wait you'll run out of turns, and if you believe a warm test you'll dig
-a hole.
+A stroke on a cold mirror takes off exactly what its row shows. It also warms the glass. A warm ring
+swells, so it reads high beside the cooler ones. Readings count from the lowest ring, so if that one
+swells, the other figures can be too low.
+
+A stroke on a warm mirror is a gamble, since it may take off half more or half less. Cooling takes a
+turn, but the nights are free: each evening starts with a cold test, whatever you did last. If you
+always wait you'll run out of turns, and if you believe a warm test you'll dig a hole.
 
 ## What's proved
 - No move adds glass to any ring. A stroke on a cold mirror takes off exactly its listed wear, and
@@ -65,6 +68,8 @@ a hole.
 - A test adds each ring's swelling to its height, and then counts from the lowest. The readings have
   the true shape if the mirror is cold, and never if it's warm. A ring counts as warm from a
   swelling of 1, and as hot from 4.
+- Beside a ring with a weaker heat mark, a ring with a stronger one always reads higher than it truly
+  stands.
 - The last cold test is brought up to date whenever the mirror is cold, and never while it's warm.
 - The score follows the formula in NOTES.md. Two profiles that differ by the same amount in every
   ring get the same score, and only a level one scores 100. The final profile and score are those of
@@ -94,6 +99,9 @@ screen that calls the scoring function for itself.
   with others that test alike and differ in all that's hidden.
 - That the figures, heat marks, scores and advice on the screen are the game's, and that the pictures
   match the figures. Three whole screens are compared with the files in src/screens.
+- That the words promise no more than is proved about which way a warm test errs. The screens of
+  generated games, and the guide above, may say "high" or "low" only in a few listed phrases.
+- That all of the help shows at 80 by 24, and that the sample screen above is the game's.
 - What the pictures look like, and that only a level profile has straight bands.
 - What each key does, and the exit codes.
 - That a warm stroke's three outcomes are equally likely, and that careful play scores better.

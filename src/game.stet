@@ -79,8 +79,8 @@ pub fn Game.readings(self) -> Rings {
   // A cold test reads true, and a warm one never does.
   claim shape.is_same_shape(result, @mirror.surface) == @is_cold()
 
-  // Each ring reads too high by just its own swelling. Heights count from the lowest ring, so they
-  // don't tell how much glass has gone.
+  // A test adds each ring's own swelling to its height, and then counts from the lowest ring. So a
+  // figure can err either way, and none tells how much glass has gone.
   claim shape.is_same_shape(
     shape.by_ring(ring => result[ring] - @mirror.heat[ring]),
     @mirror.surface,

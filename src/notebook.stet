@@ -46,5 +46,5 @@ pub fn advice(used: Size, is_cold: Bool, readings: Rings) -> Str {
     return "Cold again. The next stroke will take off just what it says."
   }
 
-  "Warm rings read too high, and a stroke now may cut too lightly or too deep."
+  "Warm rings read high beside cooler ones. A stroke now may cut light or deep."
 }

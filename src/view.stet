@@ -13,7 +13,8 @@ const min_rows = 24
 const help_paragraphs = [
   "The chart is a slice through your mirror, from its center to its edge. It shows how far each ring stands above the ideal curve, counting from the lowest. Get them all level before the star party.",
   "Each stroke takes off the glass that its row shows. Glass never goes back on, so the only cure for a low ring is to bring down all the others. That costs nothing but time, since only the shape is scored.",
-  "Polishing warms the glass. Warm rings swell and read too high, and a stroke on a warm mirror may take off half more than its row shows, or half less. Cooling takes a turn, but the nights are free.",
+  "Polishing warms the glass. A warm ring swells, so it reads high beside the cooler ones. Readings count from the lowest ring, so if that one swells, the other figures can be too low.",
+  "A stroke on a warm mirror may take off half more than its row shows, or half less. Cooling takes a turn, but the nights are free: each evening starts with a cold test, whatever you did last.",
 ]
 
 type Dialog = help | confirm_finish

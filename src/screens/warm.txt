@@ -20,5 +20,5 @@
  6 Long W            -5   -4   -4   -3   -2   -1    ·     9 pm  your move
  7 Short stroke      -2   -2   -3   -3   -3   -3    ·    10 pm
 
- Warm rings read too high, and a stroke now may cut too lightly or too deep.
+ Warm rings read high beside cooler ones. A stroke now may cut light or deep.
  c let it cool  f finish  ? how to play  q quit
