@@ -1,18 +1,7 @@
 # Notes
 
 ## Open questions
-None blocks play. SPEC.md gives no numbers, so the rings, strokes, evenings and scoring are our own.
-
-Should a score of 100 be within reach on every mirror? On 78 of the 9,999 random ones, such as 187
-and 211, no twelve moves score above 98. Twelve turns have room for only six strokes on a cold
-mirror, and a mirror's number fixes the luck of the rest, so a retry doesn't help. Passing over
-those mirrors would take a search at each deal, and fresh luck would stop a game from repeating.
-
-Should "next mirror" always be a different shape? There are only about 420, and 30 of the random
-mirrors, such as 806, are followed by the same shape, with its own luck. n could skip those.
-
-Should an evening's last stroke distort the next test? SPEC.md says that every stroke does, but here
-the night cools the mirror first. The game could show a warm test before bed.
+None. SPEC.md gives no numbers, so the rings, strokes, evenings and scoring are our own.
 
 ## Rules that must always hold
 1. Polishing only ever takes glass off, in whole units. On a cold mirror, a stroke takes off
@@ -33,17 +22,22 @@ the night cools the mirror first. The game could show a warm test before bed.
 ## Other rules that a player would notice
 - The score is 40000 / (400 + U), rounded down, where U adds up the squared difference in height of
   every pair of rings. Unused turns and leftover heat don't count.
+- A score of 100 needn't be within reach on every mirror. No mirror is passed over for that, and a
+  retry has the same luck.
 - If any ring is warm, a stroke is equally likely to cut light, steady or deep, and that holds for
   all of its rings. The half that's added or taken away is rounded down. You only learn how the
   strokes went at the end.
 - Half of a stroke's heat stays in the ring that was cut and a quarter goes to each side, rounded up.
   Heat builds up while you polish, and a rest leaves a sixth of it, rounded down. If a stroke would
   leave every ring equally swollen, the edge swells by a unit less, so that the test still misleads.
+- An evening's last stroke leaves heat as any other does, and the night cools it before the next
+  test. There's no test before bed.
 - A ring is marked ~ if it has swollen by 1 to 3 units, and ~~~ if by more.
 - "Last cold test" shows while the mirror is warm. It has the readings from when the mirror was last
   cold, whether that was at the start, after a rest or after a night.
 - The bands bend for any profile that isn't level, even if it's only a unit out.
 - Resting a cold mirror still takes a turn.
 - Mirrors are numbered 0 to 4294967295, and the one after the last is 0. A random one is 1 to 9999.
+- "Next mirror" is always the next number, even when that deals the same shape.
 - While the terminal is smaller than 80 by 24, the game waits, and no key plays a turn.
 - q exits with 0 and Ctrl-C with 130. A bad option gives 2, and having no terminal gives 1.

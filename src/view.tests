@@ -84,6 +84,19 @@ test "strokes that warm the whole mirror still distort its test" {
   expect heights(warm, "Reading") != heights(screen_after(keys + "fy", 4), "True height")
 }
 
+test "before an evening's last turn, the advice is about the night, even on a warm mirror" {
+  screen = screen_after("135", 4)
+  expect screen.contains("WARM TEST") and figures(screen, "Reading") == "18 27 23 14 18 13 0"
+  expect advice_on(screen)
+    == "The last turn tonight. Whatever you do, the mirror will be cold by tomorrow."
+}
+
+test "the night cools an evening's last stroke before the next test" {
+  screen = screen_after("ccc4")
+  expect screen.contains("Evening 2 of 3, 8 turns left")
+  expect screen.contains("COLD TEST") and figures(screen, "Reading") == "8 12 9 9 12 7 0"
+}
+
 test "cooling shows that a stroke took off just what its row said" {
   offered = each(Stroke.all)
   before =
@@ -154,6 +167,12 @@ test "after the star party there's the same mirror again, or the next one" {
     and screen_after("3fyn").contains("12 turns left")
   expect screen_after("3rn") == screen_after("3")
   expect screen_after("fyn", 4_294_967_295) == screen_after("", 0)
+}
+
+test "the next mirror is the next number, even if that deals the same shape" {
+  (first, next) = (screen_after("", 806), screen_after("fyn", 806))
+  expect figures(first, "Reading") == "17 20 11 7 4 3 0"
+  expect next.contains("mirror 807") and figures(next, "Reading") == "17 20 11 7 4 3 0"
 }
 
 test "a terminal that's too small says so, and no turn is played unseen" {
