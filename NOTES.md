@@ -13,11 +13,18 @@ None. SPEC.md gives no numbers, so the rings, strokes, evenings and scoring are 
    exact curve scores 100.
 5. I get all my turns and no more, and once the mirror is finished nothing changes it.
 6. I don't see the true profile or its score until I've finished. Until then, no screen shows more
-   than a test would, and only a cold test reads true.
+   than a test would, and a test reads true only when it's cold. The one exception is the plan,
+   which does sums that I could do from what I've been shown. So its count may match the true shape
+   while the mirror is warm. It shows no score, and suggests no move.
 7. Every mirror that I'm handed needs work, and eight steady strokes can make it perfect.
 8. A ring with a stronger heat mark always reads higher, beside a ring with a weaker one, than it
    truly stands. Nothing that the game tells me promises more than that about which way a warm test
    errs.
+9. Planning is free. Nothing done on paper changes the mirror, its heat, my turns or my luck.
+10. The paper keeps its word. If I play the plan, the mirror's true peak to valley is then within
+    the range given. If no stroke was marked, its true shape is just "Would leave".
+11. The paper knows no more than I do. Two games with the same turns, last cold test and penciled
+    moves, and which were last cold at the same turn, show the same plan.
 
 ## Other rules that a player would notice
 - The score is 40000 / (400 + U), rounded down, where U adds up the squared difference in height of
@@ -37,6 +44,13 @@ None. SPEC.md gives no numbers, so the rings, strokes, evenings and scoring are 
   cold, whether that was at the start, after a rest or after a night.
 - The bands bend for any profile that isn't level, even if it's only a unit out.
 - Resting a cold mirror still takes a turn.
+- The plan's gambles are worked out from the moves since the last cold test alone, and never from
+  warm readings or heat marks. Strokes from before that test have no mark.
+- The plan's range lets every marked stroke cut light, steady or deep, even where the cuts before it
+  would have left the mirror cold. It's given whenever a stroke is marked, even if its ends are equal.
+- With no turn free, penciling does nothing. Rubbing out never touches a played turn.
+- A retry or a new mirror starts with nothing penciled. At the star party and in a dialog, p and
+  Enter do nothing.
 - Mirrors are numbered 0 to 4294967295, and the one after the last is 0. A random one is 1 to 9999.
 - "Next mirror" is always the next number, even when that deals the same shape.
 - While the terminal is smaller than 80 by 24, the game waits, and no key plays a turn.
