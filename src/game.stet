@@ -36,6 +36,8 @@ pub type Game {
   pub readonly turns: List<Stroke?> = [],
   pub readonly is_finished: Bool = false,
   pub readonly last_cold_readings: Rings,
+  // How many turns had been used when those readings were taken.
+  pub readonly last_cold_turn: Size = 0,
   mirror: Mirror,
   starting_surface: Rings,
   grips: List<Grip> = [],
@@ -46,6 +48,7 @@ pub type Game {
   // However the mirror came to be cold, the last cold test is the one that's showing.
   claim if @mirror.is_cold() { shape.is_same_shape(@last_cold_readings, @mirror.surface) }
   claim shape.counts_from_lowest(@last_cold_readings)
+  claim @last_cold_turn <= @turns.size and (@last_cold_turn == @turns.size) == @mirror.is_cold()
 
   // Heat is never even. A rest can't make it so, since an evening is too short to build up enough
   // for both the center and the edge to stay warm.
@@ -168,7 +171,9 @@ pub fn Game.play(edit self, move: Move) {
   claim @number == old @number and @starting_surface == old @starting_surface
 
   // The last cold test learns nothing from a warm mirror.
-  claim if not @is_cold() { @last_cold_readings == old @last_cold_readings }
+  claim if not @is_cold() {
+    @last_cold_readings == old @last_cold_readings and @last_cold_turn == old @last_cold_turn
+  }
 
   // A stroke or a rest takes one turn, and only the last turn or the player ends the game.
   claim if old @is_finished {
@@ -209,7 +214,10 @@ pub fn Game.play(edit self, move: Move) {
 
   // This is why the test can't overflow. Without it, that proof takes a long search.
   prove every ring in 0..ring_count { -84 <= @mirror.surface[ring] <= 40 }
-  if @mirror.is_cold() { @last_cold_readings = @mirror.readings() }
+  if @mirror.is_cold() {
+    @last_cold_readings = @mirror.readings()
+    @last_cold_turn = @turns.size
+  }
 }
 
 pub fn Game.outcome(self) -> Outcome? {

@@ -33,6 +33,14 @@ test "one rest doesn't clear the heat of two strokes in the same place" {
   expect game.mirror.heat == [1, 0, 0, 0, 0, 0, 0] and not game.is_cold()
 }
 
+test "the last cold test is dated by the turns that had been used" {
+  rub = Move.polish(:center_rub)
+  expect after(1, [rub]).last_cold_turn == 0
+  expect after(1, [rub, :cool, rub]).last_cold_turn == 2
+  expect after(1, [rub, rub, :cool]).last_cold_turn == 0
+  expect after(1, [rub, rub, rub, rub, rub]).last_cold_turn == 4
+}
+
 test "a warm mirror scores the same as it would once cooled" (
   number: MirrorNumber,
   chosen: Stroke,

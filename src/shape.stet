@@ -38,6 +38,13 @@ pub fn above_lowest(heights: Rings) -> Rings {
   by_ring(ring => heights[ring] - lowest)
 }
 
+// How far the highest ring stands above the lowest.
+pub fn peak_to_valley(heights: Rings) -> Int {
+  var highest = 0
+  for height in above_lowest(heights) { highest = max(highest, height) }
+  highest
+}
+
 // Adds up the squared difference in height of every pair of rings, among the first `count`.
 spec fn squared_differences(heights: Rings, count: Int) -> Int {
   claim result >= 0

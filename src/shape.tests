@@ -39,3 +39,7 @@ test "a taller hill scores less, wherever it is" {
     expect score(heights) < before
   }
 }
+
+expect peak_to_valley([8, 12, 9, 10, 16, 9, 0]) == 16
+expect peak_to_valley([-3, -9, -4, -4, -4, -4, -2]) == 7
+expect peak_to_valley([5; ring_count]) == 0
