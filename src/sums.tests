@@ -1,4 +1,6 @@
 import ./game { Game, MirrorNumber }
+import ./mirror { Mirror }
+import ./stroke { Grip }
 
 // Reads moves as they're typed, where c is a rest.
 fn typed(keys: Str) -> List<Stroke?> {
@@ -36,4 +38,121 @@ test "both rows count from the lowest ring" {
   sums = sums_after("5", "1111")
   expect sums.count == [12, 16, 13, 14, 20, 11, 0]
   expect sums.would_leave == [0, 12, 17, 18, 24, 15, 4] and sums.peak_to_valley == 24
+}
+
+// Returns the turns that are marked, numbered from 1.
+fn Sums.marked(self) -> List<Int> {
+  var turns = List<Int>()
+  for turn, marked in @gambles {
+    if marked is not none { turns.push(turn + 1) }
+  }
+
+  turns
+}
+
+test "a stroke is a gamble after another, and after a rest that a deep cut would outlast" {
+  expect sums_after("", "14c3").marked() == [2]
+  expect sums_after("", "12c34").marked() == [2, 4]
+  expect sums_after("", "1c2c").marked() == [] and sums_after("", "1c2c").range is none
+}
+
+test "a cold test clears the marks of the strokes before it, and those that they cast on others" {
+  expect sums_after("12", "c3").marked() == [2, 4]
+  expect sums_after("12c", "3", 1).marked() == []
+}
+
+test "a played stroke is marked as a penciled one is, whatever the heat turned out to be" {
+  for number in 1..=30 {
+    expect sums_after("14", "2", MirrorNumber(number)).marked() == [2, 3]
+  }
+}
+
+// The model below follows the ticket's words, and tries every way that the strokes could cut.
+
+fn model_marks(moves: [Stroke?], cold_turn: Int) -> List<Int> {
+  var marked = List<Int>(), ways: List<Mirror> = [Mirror([0; 7])]
+  for turn in cold_turn..moves.size {
+    if moves[turn] is some(chosen) {
+      if ways.any(way => not way.is_cold()) { marked.push(turn + 1) }
+      ways = ways.flat_map(way => Grip.all.map(grip => polished(way, chosen, grip)))
+    } else {
+      for edit way in ways { way.rest() }
+    }
+
+    if turn % 4 == 3 { ways = [Mirror([0; 7])] }
+  }
+
+  marked
+}
+
+fn polished(take glass: Mirror, chosen: Stroke, grip: Grip) -> Mirror {
+  _ = glass.polish(chosen, grip)
+  glass
+}
+
+// Returns each shape that the moves could leave, counting from its lowest ring.
+fn model_shapes(start: Rings, moves: [Stroke?], cold_turn: Int, marked: [Int]) -> List<Rings> {
+  var shapes: List<Rings> = [start]
+  for turn in cold_turn..moves.size {
+    chosen = moves[turn] else continue
+    grips = Grip.all.filter(grip => grip is :steady or marked.has(turn + 1))
+    shapes = shapes.flat_map(
+      heights => grips.map(grip => shape.by_ring(ring => heights[ring] - chosen.cut(grip)[ring]))
+    )
+  }
+
+  shapes.map(heights => shape.above_lowest(heights))
+}
+
+test "in every evening that could be planned, just the strokes that could be warm are marked" {
+  keys = "1234567c".char_list()
+  for code in 0..4096 {
+    moves = typed([512, 64, 8, 1].map(place => "{keys[code / place % 8]}").join(""))
+    expect work_out([], 0, [0; 7], moves).marked() == model_marks(moves, 0)
+  }
+}
+
+type Moves = List<Stroke?> where it.size <= game.turn_count
+
+test "the sums agree with the model, however much of a plan has been played" (
+  number: MirrorNumber,
+  moves: Moves,
+) {
+  var current = Game(number), cold_turn = 0, cold_readings = current.readings()
+  for used in 0..=moves.size {
+    if used > 0 { play_all(edit current, moves[used - 1..used]) }
+    if current.is_cold() { (cold_turn, cold_readings) = (used, current.readings()) }
+
+    sums = sums_of(current, moves[used..])
+    expect [sums.count] == model_shapes(cold_readings, moves[..used], cold_turn, [])
+    expect [sums.would_leave] == model_shapes(cold_readings, moves, cold_turn, [])
+    expect sums.peak_to_valley == sums.would_leave.max()
+
+    marked = model_marks(moves, cold_turn)
+    peaks = model_shapes(cold_readings, moves, cold_turn, marked).filter_map(left => left.max())
+    expect sums.marked() == marked
+    expect sums.range?.least == if marked.is_empty() { none } else { peaks.min() }
+    expect sums.range?.greatest == if marked.is_empty() { none } else { peaks.max() }
+  }
+}
+
+test "a plan that's played leaves what the paper said, whenever that was read" (
+  number: MirrorNumber,
+  moves: Moves,
+) {
+  var current = Game(number), promises: List<Sums> = [sums_of(current, moves)]
+  for used in 1..=moves.size {
+    play_all(edit current, moves[used - 1..used])
+    promises.push(sums_of(current, moves[used..]))
+  }
+
+  current.play(:finish)
+  profile = current.outcome()?.profile else panic("it isn't finished")
+  for sums in promises {
+    if sums.range is some(range) {
+      expect range.least <= shape.peak_to_valley(profile) <= range.greatest
+    } else {
+      expect profile == sums.would_leave
+    }
+  }
 }
