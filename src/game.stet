@@ -15,6 +15,10 @@ pub type MirrorNumber = u32
 
 pub type Move = polish(Stroke) | cool | finish
 
+pub fn move_for(turn: Stroke?) -> Move {
+  if turn is some(chosen) { :polish(chosen) } else { :cool }
+}
+
 // All that a hand on the glass can tell, from the weakest heat mark to the strongest.
 pub type Warmth = cold | warm | hot
 

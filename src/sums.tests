@@ -8,9 +8,7 @@ fn typed(keys: Str) -> List<Stroke?> {
 }
 
 fn play_all(edit current: Game, moves: [Stroke?]) {
-  for move in moves {
-    current.play(if move is some(chosen) { :polish(chosen) } else { :cool })
-  }
+  for move in moves { current.play(game.move_for(move)) }
 }
 
 fn sums_of(current: Game, penciled: [Stroke?]) -> Sums {

@@ -3,6 +3,7 @@ import extra/term_ui as ui
 import extra/tui { Style }
 import ./chart { faint }
 import ./game { Game, MirrorNumber }
+import ./paper
 import ./star_party
 import ./stroke { Stroke }
 import ./workshop
@@ -19,9 +20,25 @@ const help_paragraphs = [
 
 type Dialog = help | confirm_finish
 
-pub type App { game: Game, dialog: Dialog? = none }
+pub type App {
+  game: Game,
+  // The moves for this turn and those after it, with no gaps. None is a rest.
+  penciled: List<Stroke?> = [],
+  is_planning: Bool = false,
+  dialog: Dialog? = none,
+}
 
 pub fn App.new(number: MirrorNumber) -> App { App { game: Game(number) } }
+
+fn App.pencil(edit self, turn: Stroke?) {
+  if @game.turns.size + @penciled.size < game.turn_count { @penciled.push(turn) }
+}
+
+// Whatever is played uses up the turn's penciled move, so that the others stay at their hours.
+fn App.take_turn(edit self, turn: Stroke?) {
+  @game.play(game.move_for(turn))
+  if not @penciled.is_empty() { _ = @penciled.remove(0) }
+}
 
 // This runs again after every key, so the state only changes inside `if ui.is_pressed(…)`.
 pub fn show(edit app: App) {
@@ -55,6 +72,9 @@ fn screen(edit app: App) {
   if app.game.outcome() is some(outcome) {
     ui.canvas((edit frame) => star_party.draw(edit frame, outcome))
     star_party_keys(edit app)
+  } else if app.is_planning {
+    ui.canvas((edit frame) => paper.draw(edit frame, app.game, app.penciled))
+    paper_keys(edit app)
   } else {
     ui.canvas((edit frame) => workshop.draw(edit frame, app.game))
     workshop_keys(edit app)
@@ -84,12 +104,26 @@ fn time_left(turns_used: Size) -> Text {
 
 fn workshop_keys(edit app: App) {
   for offered in Stroke.all {
-    if ui.is_pressed(:char(offered.key)) { app.game.play(:polish(offered)) }
+    if ui.is_pressed(:char(offered.key)) { app.take_turn(offered) }
   }
 
-  if ui.is_pressed(:char('c'), help: "let it cool") { app.game.play(:cool) }
+  if ui.is_pressed(:char('c'), help: "let it cool") { app.take_turn(none) }
+  if ui.is_pressed(:char('p'), help: "plan") { app.is_planning = true }
   if ui.is_pressed(:char('f'), help: "finish") { app.dialog = :confirm_finish }
   if ui.is_pressed(:char('?'), help: "how to play") { app.dialog = :help }
+}
+
+fn paper_keys(edit app: App) {
+  for offered in Stroke.all {
+    if ui.is_pressed(:char(offered.key)) { app.pencil(offered) }
+  }
+
+  if ui.is_pressed(:char('c'), help: "let it cool") { app.pencil(none) }
+  if ui.is_pressed(:backspace, help: "rub out") { _ = app.penciled.pop() }
+  if ui.is_pressed(:char('x'), help: "rub out all") { app.penciled.clear() }
+  if ui.is_pressed(:escape, help: "back") or ui.is_pressed(:char('p'), help: "back") {
+    app.is_planning = false
+  }
 }
 
 fn star_party_keys(edit app: App) {

@@ -156,7 +156,7 @@ test "all of the help shows at 80 by 24, with its keys" {
 
 test "q quits from every screen" {
   var app = App(1), session = ui.Session.new(each((80, 24), (20, 5)))
-  session.send_keys(each("q", "?q", "fq", "fyq"))
+  session.send_keys(each("q", "?q", "fq", "fyq", "pq"))
   _ = render(edit session, edit app)
   expect session.has_quit()
 }
@@ -431,4 +431,115 @@ test "two warm mirrors can look the same, and yet end with different profiles" {
   expect appearance("", current) == appearance("", other)
   expect heights(frame_after("fy", App { game: current }).text(), "True height")
     != heights(frame_after("fy", App { game: other }).text(), "True height")
+}
+
+// The plan. In the keys below, \x1b is Escape, \x7f is Backspace and \r is Enter.
+
+fn app_after(keys: Str, take app: App) -> App {
+  var session = ui.Session.new((80, 24))
+  session.send_keys(keys, uses_alt: false)
+  _ = render(edit session, edit app)
+  app
+}
+
+// Returns the plan's two rows of figures, and all that it says of the peak to valley.
+fn sums_on(screen: Str) -> List<Text> {
+  left_side = crop(screen, dots.Area { column: 0, row: 0, columns: 55, rows: 24 })
+  peak = left_side.first_where(line => line.contains("Peak to valley")) else return []
+  [figures(screen, "By my count"), figures(screen, "Would leave"), peak.trim()]
+}
+
+test "an empty plan shows the last cold test, and other keys leave it alone" {
+  screen = screen_after("p")
+  expect screen.contains("ON PAPER") and not screen.contains("TEST")
+  expect sums_on(screen) == ["8 12 9 10 16 9 0", "8 12 9 10 16 9 0", "Peak to valley 16"]
+  expect screen_after("p" + each("\x7f", "x", "f", "fy", "\r", "?", "n", "r", "8")) == screen
+  expect screen_after("p\x7fxf\r" + each("\x1b", "p", "\x1b\r")) == screen_after("")
+}
+
+const perfect_plan = "p14c24c3c24c7"
+
+test "a full plan takes no more moves, and Backspace rubs out its last" {
+  screen = screen_after(perfect_plan)
+  expect sums_on(screen)
+    == ["8 12 9 10 16 9 0", "0 0 0 0 0 0 0", "Peak to valley 0, or 0 to 4 as the gambles fall"]
+  expect screen_after(perfect_plan + each("5", "c")) == screen
+  expect sums_on(screen_after(perfect_plan + "5\x7f"))
+    == ["8 12 9 10 16 9 0", "2 2 3 3 3 3 0", "Peak to valley 3, or 3 to 7 as the gambles fall"]
+}
+
+test "played turns aren't free to pencil in" {
+  expect app_after("14cp" + "7".repeat(12), App(1)).penciled.size == 9
+}
+
+test "the count ignores a warm test, and played turns can't be rubbed out" {
+  expect figures(screen_after("14"), "Reading") == "6 11 10 10 14 8 0"
+  screen = screen_after("14p")
+  expect sums_on(screen)
+    == ["4 10 9 9 12 7 0", "4 10 9 9 12 7 0", "Peak to valley 12, or 10 to 14 as the gambles fall"]
+  expect screen_after("14p" + each("\x7f", "x", "33x", "3\x7f\x7f")) == screen
+}
+
+test "the range is given whenever there's a gamble, even if its ends are equal" {
+  expect sums_on(screen_after("p14c3"))[1..]
+    == ["4 10 7 5 11 7 0", "Peak to valley 11, or 10 to 13 as the gambles fall"]
+  expect sums_on(screen_after("p14c3x12c34"))[1..]
+    == ["3 6 5 5 11 7 0", "Peak to valley 11, or 11 to 11 as the gambles fall"]
+}
+
+test "another move uses up the turn's penciled one, and the rest are kept" {
+  expect screen_after("p14c\x1b2").contains("11 turns left")
+  expect sums_on(screen_after("p14c\x1b2p"))
+    == ["7 8 7 10 16 9 0", "7 8 7 9 12 7 0", "Peak to valley 12, or 10 to 14 as the gambles fall"]
+  expect screen_after("p14c\x1bcp") == screen_after("cp4c")
+}
+
+test "a rest that leaves the mirror warm settles no gamble, and the night does" {
+  expect screen_after("66c", 2).contains("WARM TEST")
+  expect sums_on(screen_after("66cp", 2))
+    == ["10 8 1 2 9 6 0", "10 8 1 2 9 6 0", "Peak to valley 10, or 9 to 12 as the gambles fall"]
+  expect sums_on(screen_after("66cppcp", 2))
+    == ["12 10 3 3 10 6 0", "12 10 3 3 10 6 0", "Peak to valley 12"]
+}
+
+const nine_gambles = "p666666666666"
+
+test "the chart holds a plan that digs a deep hole, and the mirror is none the worse" {
+  screen = screen_after(nine_gambles)
+  expect sums_on(screen)[1..]
+    == ["0 16 13 26 44 49 52", "Peak to valley 52, or 35 to 70 as the gambles fall"]
+  expect crop(screen, bars_area)[0].trim() == "96 ┤"
+
+  party = screen_after(nine_gambles + "\x1bfy")
+  expect figures(party, "True height") == "8 12 9 10 16 9 0"
+  expect screen_after(nine_gambles + "\x1bfy" + each("p", "\r")) == party
+}
+
+test "a retry or a new mirror starts with nothing penciled" {
+  expect screen_after(nine_gambles + "\x1bfyp\rrp") == screen_after("p")
+  expect screen_after(nine_gambles + "\x1bfynp") == screen_after("p", 2)
+}
+
+test "nothing done on paper changes the game" (
+  number: MirrorNumber,
+  turns: Turns,
+  choices: List<u8>,
+) {
+  keys = "1234567cx\x7f\rfynr?".char_list()
+  scribbles = choices.first_items(40).map(choice => "{keys[choice % keys.size]}").join("")
+  planned = app_after(keys_for(turns) + "p{scribbles}\x1b", App(number)).game
+
+  // Playing on to the end shows the true shape, and the luck.
+  for rest in ["", "fy", "7".repeat(12)] {
+    expect frame_after(rest, App { game: planned }).text()
+      == screen_after(keys_for(turns) + rest, number)
+  }
+}
+
+test "a terminal that's too small takes no keys on paper either" {
+  var app = app_after("p1", App(1)), session = ui.Session.new((79, 24))
+  session.send_keys("3cxp")
+  _ = render(edit session, edit app)
+  session.resize((80, 24))
+  expect render(edit session, edit app) == screen_after("p1")
 }

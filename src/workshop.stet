@@ -7,7 +7,8 @@ import ./ronchi
 import ./shape { Rings, ring_count }
 import ./stroke { Stroke }
 
-const strokes_row = chart.height + 4
+pub const strokes_row = chart.height + 4
+pub const advice_row = strokes_row + Stroke.all.size + 1
 
 // The marks say the same as the colors, for terminals and eyes that can't tell those apart.
 table warmth_look(warmth: Warmth) -> (Str, Style) {
@@ -34,7 +35,7 @@ pub fn draw(edit frame: Frame, current: Game) {
   draw_strokes(edit frame, strokes_row)
   notebook.draw(edit frame, chart.side_column, strokes_row + 2, current.turns)
   advice = notebook.advice(current.turns.size, current.is_cold(), current.readings())
-  frame.put(0, strokes_row + Stroke.all.size + 1, advice, Style { italic: true })
+  frame.put(0, advice_row, advice, Style { italic: true })
 }
 
 fn draw_test(
@@ -66,7 +67,7 @@ fn draw_test(
   }
 }
 
-fn draw_strokes(edit frame: Frame, top: Int) {
+pub fn draw_strokes(edit frame: Frame, top: Int) {
   for index, offered in Stroke.all {
     row = top + index
     frame.put(0, row, "{offered.key}", Style { color: :green, bold: true })

@@ -21,4 +21,4 @@
  7 Short stroke      -2   -2   -3   -3   -3   -3    ·    10 pm
 
  Pick a stroke, 1 to 7, to wear the high rings down to the lowest.
- c let it cool  f finish  ? how to play  q quit
+ c let it cool  p plan  f finish  ? how to play  q quit

@@ -21,4 +21,4 @@
  7 Short stroke      -2   -2   -3   -3   -3   -3    ·    10 pm
 
  Warm rings read high beside cooler ones. A stroke now may cut light or deep.
- c let it cool  f finish  ? how to play  q quit
+ c let it cool  p plan  f finish  ? how to play  q quit

@@ -1,0 +1,38 @@
+// The plan's screen. It has no bands, no heat and a color of its own, so that it can't be mistaken
+// for a test.
+import extra/tui { Frame, Style }
+import ./chart { faint }
+import ./game { Game }
+import ./shape { ring_count }
+import ./stroke { Stroke }
+import ./sums { Sums }
+import ./workshop
+
+const pencil = Style { color: :magenta }
+
+pub fn draw(edit frame: Frame, current: Game, penciled: [Stroke?]) {
+  worked =
+    sums.work_out(current.turns, current.last_cold_turn, current.last_cold_readings, penciled)
+  frame.put(0, 0, "ON PAPER", Style { ..pencil, bold: true })
+  frame.put(0, 1, "not a test", faint)
+  chart.draw_bars(edit frame, 0, worked.would_leave, [pencil; ring_count])
+  chart.draw_figures(edit frame, chart.height, "Would leave", worked.would_leave, Style {
+    bold: true,
+  })
+
+  chart.draw_figures(edit frame, chart.height + 1, "By my count", worked.count, Style {})
+  frame.put(0, chart.height + 2, peak_to_valley(worked), Style { bold: true })
+  workshop.draw_strokes(edit frame, workshop.strokes_row)
+  frame.put(
+    0,
+    workshop.advice_row,
+    "Pencil in a stroke with 1 to 7. Nothing on paper touches the mirror.",
+    Style { italic: true },
+  )
+}
+
+fn peak_to_valley(worked: Sums) -> Text {
+  as_listed = "Peak to valley {worked.peak_to_valley}"
+  range = worked.range else return as_listed
+  "{as_listed}, or {range.least} to {range.greatest} as the gambles fall"
+}
