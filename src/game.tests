@@ -164,3 +164,16 @@ pub fn disguised(original: Game, number: MirrorNumber) -> Game {
     luck,
   }
 }
+
+// Returns a game with the same turns and last cold test as `original`. If the mirror is warm, its
+// readings and heat marks differ too.
+pub fn reheated(original: Game, number: MirrorNumber) -> Game {
+  other = disguised(original, number)
+  if original.is_cold() { return other }
+
+  var luck = random.new(number)
+  surface = blank.surface(edit luck)
+  var heat: [u8; ring_count] = [0; ring_count]
+  heat[luck.below(ring_count)] = u8(luck.between(1, 5))
+  Game { ..other, mirror: mirror.with_heat(surface, heat) }
+}

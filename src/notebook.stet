@@ -1,12 +1,33 @@
-// What the player is told about the turns so far. It's written from what they already know, so it
-// gives nothing away.
+// What the player is told about the turns, played and penciled. It's written from what they already
+// know, so it gives nothing away.
 import extra/tui { Frame, Style }
 import ./chart { faint }
-import ./game { turn_count, turns_per_evening }
+import ./game { evening_count, turn_count, turns_per_evening }
 import ./shape { Rings }
 import ./stroke { Stroke }
 
 const first_hour = 7
+
+pub const pencil = Style { color: :magenta }
+
+// Draws a turn's hour, and its move if it has one. A penciled move is in parentheses.
+fn draw_turn(
+  edit frame: Frame,
+  column: Int,
+  row: Int,
+  turn: Size,
+  turns: [Stroke?],
+  penciled: [Stroke?],
+) {
+  frame.put(column, row, "{first_hour + turn % turns_per_evening} pm".pad_start(5), faint)
+  if turn < turns.size {
+    frame.put(column + 7, row, title(turns[turn]), Style {})
+  } else if turn < turns.size + penciled.size {
+    frame.put(column + 6, row, "({title(penciled[turn - turns.size])})", pencil)
+  }
+}
+
+fn title(move: Stroke?) -> Str { move?.title else "Let it cool" }
 
 // Lists this evening's turns, so that the strokes since the last cold test can be counted.
 pub fn draw(edit frame: Frame, column: Int, top: Int, turns: [Stroke?]) {
@@ -15,13 +36,38 @@ pub fn draw(edit frame: Frame, column: Int, top: Int, turns: [Stroke?]) {
   for hour in 0..turns_per_evening {
     row = top + 1 + hour
     turn = first_turn + hour
-    frame.put(column, row, "{first_hour + hour} pm".pad_start(5), faint)
+    draw_turn(edit frame, column, row, turn, turns, [])
     if turn == turns.size {
       frame.put(column + 7, row, "your move", Style { color: :green })
-    } else if turn < turns.size {
-      frame.put(column + 7, row, turns[turn]?.title else "Let it cool", Style {})
     }
   }
+}
+
+// Lists all the turns, for the plan. `gambles` has one item for each that's played or penciled.
+pub fn draw_evenings(
+  edit frame: Frame,
+  column: Int,
+  turns: [Stroke?],
+  penciled: [Stroke?],
+  gambles: [Stroke?],
+) {
+  rows_per_evening = turns_per_evening + 2
+  for evening in 0..evening_count {
+    top = evening * rows_per_evening
+    frame.put(column, top, "Evening {evening + 1}", Style { underline: true })
+    for hour in 0..turns_per_evening {
+      row = top + 1 + hour
+      turn = evening * turns_per_evening + hour
+      draw_turn(edit frame, column, row, turn, turns, penciled)
+      if turn >= gambles.size {
+        frame.put(column + 7, row, "free", faint)
+      } else if gambles[turn] is not none {
+        frame.put(column + 22, row, "*", Style { color: :yellow, bold: true })
+      }
+    }
+  }
+
+  frame.put(column, evening_count * rows_per_evening, "(penciled)  * a gamble", faint)
 }
 
 pub fn advice(used: Size, is_cold: Bool, readings: Rings) -> Str {

@@ -3,12 +3,14 @@
 import extra/tui { Frame, Style }
 import ./chart { faint }
 import ./game { Game }
+import ./notebook { pencil }
 import ./shape { ring_count }
 import ./stroke { Stroke }
 import ./sums { Sums }
 import ./workshop
 
-const pencil = Style { color: :magenta }
+// This is a column left of the workshop's notes, to leave room for the gambles' marks.
+const turns_column = chart.side_column - 1
 
 pub fn draw(edit frame: Frame, current: Game, penciled: [Stroke?]) {
   worked =
@@ -23,6 +25,7 @@ pub fn draw(edit frame: Frame, current: Game, penciled: [Stroke?]) {
   chart.draw_figures(edit frame, chart.height + 1, "By my count", worked.count, Style {})
   frame.put(0, chart.height + 2, peak_to_valley(worked), Style { bold: true })
   workshop.draw_strokes(edit frame, workshop.strokes_row)
+  notebook.draw_evenings(edit frame, turns_column, current.turns, penciled, worked.gambles)
   frame.put(
     0,
     workshop.advice_row,

@@ -118,7 +118,7 @@ fn paper_keys(edit app: App) {
     if ui.is_pressed(:char(offered.key)) { app.pencil(offered) }
   }
 
-  if ui.is_pressed(:char('c'), help: "let it cool") { app.pencil(none) }
+  if ui.is_pressed(:char('c'), help: "pencil a rest") { app.pencil(none) }
   if ui.is_pressed(:backspace, help: "rub out") { _ = app.penciled.pop() }
   if ui.is_pressed(:char('x'), help: "rub out all") { app.penciled.clear() }
   if ui.is_pressed(:escape, help: "back") or ui.is_pressed(:char('p'), help: "back") {

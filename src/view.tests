@@ -5,6 +5,7 @@ import ./notebook
 import ./ronchi
 import ./saturn
 import ./shape { Rings, Score, ring_count }
+import ./sums
 
 fn render(edit session: ui.Session, edit app: App) -> Text {
   session.render((edit provider) => with ui.View = edit provider { show(edit app) }).text()
@@ -32,12 +33,14 @@ fn advice_on(screen: Str) -> Text { screen.lines()[22].trim() }
 
 const cold_screen: Str = embed "screens/cold.txt"
 const warm_screen: Str = embed "screens/warm.txt"
+const paper_screen: Str = embed "screens/paper.txt"
 const star_party_screen: Str = embed "screens/star_party.txt"
 
 // A change that adds anything to a screen has to add it to these files, where a reviewer sees it.
 test "each screen shows this, and nothing more" {
   expect screen_after("").lines() == cold_screen.lines()
   expect screen_after("11").lines() == warm_screen.lines()
+  expect screen_after("14c224p3c7").lines() == paper_screen.lines()
   expect screen_after("14c24c3fy").lines() == star_party_screen.lines()
 }
 
@@ -542,4 +545,81 @@ test "a terminal that's too small takes no keys on paper either" {
   _ = render(edit session, edit app)
   session.resize((80, 24))
   expect render(edit session, edit app) == screen_after("p1")
+}
+
+// Returns the plan's twelve turns, each as its hour, its move and any mark.
+fn turns_on(screen: Str) -> List<Text> {
+  crop(screen, dots.Area { column: 56, row: 2, columns: 24, rows: 18 })
+    .filter(line => line.contains(" pm"))
+    .map(line => line.replace("*", " *").words().list().join(" "))
+}
+
+// Returns the turns that are marked as gambles, numbered from 1.
+fn gambles_on(screen: Str) -> List<Int> {
+  var marked = List<Int>()
+  for turn, line in turns_on(screen) {
+    if line.ends_with("*") { marked.push(turn + 1) }
+  }
+
+  marked
+}
+
+test "the plan marks the gambles, played or penciled" {
+  expect gambles_on(screen_after("p")) == []
+  expect gambles_on(screen_after(perfect_plan)) == [2, 10]
+  expect gambles_on(screen_after("14p")) == [2]
+  expect gambles_on(screen_after("p14c3")) == [2]
+  expect gambles_on(screen_after("p14c3x12c34")) == [2, 4]
+  expect gambles_on(screen_after("p14c\x1b2p")) == [2]
+  expect gambles_on(screen_after("66cp", 2)) == [2]
+  expect gambles_on(screen_after("66cppcp", 2)) == []
+  expect gambles_on(screen_after(nine_gambles)) == [2, 3, 4, 6, 7, 8, 10, 11, 12]
+}
+
+test "the plan's turns, figures and chart are those of the game and its sums" (
+  number: MirrorNumber,
+  turns: Turns,
+  wanted: Turns,
+) {
+  current = game_after(turns, number)
+  penciled = wanted.first_items(12 - turns.size)
+  worked = sums.work_out(turns, current.last_cold_turn, current.last_cold_readings, penciled)
+  screen = screen_after(keys_for(turns) + "p" + keys_for(wanted), number)
+
+  var moves = turns.map(turn => Text(turn?.title else "Let it cool"))
+  moves.append(penciled.map(turn => "({turn?.title else "Let it cool"})"))
+  moves.grow_to(12, "free")
+  for turn, marked in worked.gambles {
+    if marked is not none { moves[turn].add(" *") }
+  }
+
+  expect turns_on(screen) == List.filled_by(12, turn => "{7 + turn % 4} pm {moves[turn]}")
+  expect heights(screen, "By my count") == worked.count
+  expect heights(screen, "Would leave") == worked.would_leave
+
+  var peak = "Peak to valley {worked.peak_to_valley}"
+  if worked.range is some(range) {
+    peak.add(", or {range.least} to {range.greatest} as the gambles fall")
+  }
+
+  expect sums_on(screen)[2] == peak
+
+  bars = screen_with((edit frame) => {
+    chart.draw_bars(edit frame, 0, worked.would_leave, [Style {}; ring_count])
+  })
+
+  expect crop(screen, bars_area) == crop(bars, bars_area)
+}
+
+test "the plan doesn't tell apart two games that differ in all that it may not use" (
+  number: FourDigits,
+  other_number: FourDigits,
+  turns: Turns,
+  penciled: Turns,
+) {
+  for count in 0..=turns.size {
+    current = game_after(turns[..count], number)
+    keys = "p" + keys_for(penciled)
+    expect appearance(keys, current) == appearance(keys, game.reheated(current, other_number))
+  }
 }
