@@ -30,16 +30,22 @@ fn draw_turn(
 fn title(move: Stroke?) -> Str { move?.title else "Let it cool" }
 
 // Lists this evening's turns, so that the strokes since the last cold test can be counted.
-pub fn draw(edit frame: Frame, column: Int, top: Int, turns: [Stroke?]) {
+pub fn draw(edit frame: Frame, column: Int, top: Int, turns: [Stroke?], penciled: [Stroke?]) {
   frame.put(column, top, "Tonight's notes", Style { underline: true })
   first_turn = turns.size / turns_per_evening * turns_per_evening
   for hour in 0..turns_per_evening {
-    row = top + 1 + hour
-    turn = first_turn + hour
-    draw_turn(edit frame, column, row, turn, turns, [])
-    if turn == turns.size {
-      frame.put(column + 7, row, "your move", Style { color: :green })
-    }
+    draw_turn(edit frame, column, top + 1 + hour, first_turn + hour, turns, penciled)
+  }
+
+  your_row = top + 1 + turns.size % turns_per_evening
+  yours = Style { color: :green }
+  if penciled.is_empty() {
+    frame.put(column + 7, your_row, "your move", yours)
+  } else {
+    // A penciled move has that place, so an arrow points to it, with a key below the notes.
+    key_row = top + 1 + turns_per_evening
+    frame.put(column - 2, your_row, ">", yours)
+    frame.put(column - 2, key_row, "> your move  (penciled)", faint)
   }
 }
 

@@ -5,13 +5,26 @@ test "the notes list this evening's turns" {
   for _ in 0..4 { current.play(:polish(:center_rub)) }
   current.play(:polish(:chordal))
   current.play(:cool)
-  draw(edit frame, 0, 0, current.turns)
+  draw(edit frame, 0, 0, current.turns, [])
   expect frame.text().lines() == [
     "Tonight's notes",
     " 7 pm  Chordal stroke",
     " 8 pm  Let it cool",
     " 9 pm  your move",
     "10 pm",
+  ]
+}
+
+test "the notes show this evening's penciled moves, and whose turn it is" {
+  var frame = Frame.new((24, 6))
+  draw(edit frame, 2, 0, [:center_rub, none], [:chordal, none, :rim_pass])
+  expect frame.text().lines() == [
+    "  Tonight's notes",
+    "   7 pm  Center rub",
+    "   8 pm  Let it cool",
+    ">  9 pm (Chordal stroke)",
+    "  10 pm (Let it cool)",
+    "> your move  (penciled)",
   ]
 }
 

@@ -76,7 +76,7 @@ fn screen(edit app: App) {
     ui.canvas((edit frame) => paper.draw(edit frame, app.game, app.penciled))
     paper_keys(edit app)
   } else {
-    ui.canvas((edit frame) => workshop.draw(edit frame, app.game))
+    ui.canvas((edit frame) => workshop.draw(edit frame, app.game, app.penciled))
     workshop_keys(edit app)
   }
 
@@ -109,6 +109,10 @@ fn workshop_keys(edit app: App) {
 
   if ui.is_pressed(:char('c'), help: "let it cool") { app.take_turn(none) }
   if ui.is_pressed(:char('p'), help: "plan") { app.is_planning = true }
+  if app.penciled.first() is some(next) and ui.is_pressed(:enter, help: "play as penciled") {
+    app.take_turn(next)
+  }
+
   if ui.is_pressed(:char('f'), help: "finish") { app.dialog = :confirm_finish }
   if ui.is_pressed(:char('?'), help: "how to play") { app.dialog = :help }
 }

@@ -191,7 +191,7 @@ test "whatever keys are pressed, the score shows just when the game is over" (
   choices: List<u8>,
 ) {
   var app = App(number), session = ui.Session.new((80, 24))
-  keys = "1234567cfyn?r".char_list()
+  keys = "1234567cfyn?rpx\r\x7f".char_list()
   for choice in choices.first_items(40) {
     session.send_keys("{keys[choice % keys.size]}")
     expect render(edit session, edit app).contains("Score") == app.game.is_finished
@@ -329,7 +329,9 @@ test "no screen or dialog promises which way a figure errs, except beside a cool
   turns: Turns,
 ) {
   for used in 0..=turns.size {
-    screens = ["", "?", "f", "fy"].map(keys => screen_after(keys_for(turns[..used]) + keys, number))
+    screens = ["", "?", "f", "fy", "p11", "p11p"].map(
+      keys => screen_after(keys_for(turns[..used]) + keys, number)
+    )
     expect screens.flat_map(screen => unfair_promises(screen)) == []
   }
 }
@@ -409,7 +411,7 @@ test "until the end, no screen or dialog tells apart two mirrors that test alike
 ) {
   for count in 0..=turns.size {
     current = game_after(turns[..count], number)
-    for keys in ["", "f", "?"] {
+    for keys in ["", "f", "?", "p1cp"] {
       expect appearance(keys, current) == appearance(keys, game.disguised(current, other_number))
     }
   }
@@ -622,4 +624,50 @@ test "the plan doesn't tell apart two games that differ in all that it may not u
     keys = "p" + keys_for(penciled)
     expect appearance(keys, current) == appearance(keys, game.reheated(current, other_number))
   }
+}
+
+test "tonight's notes keep the penciled moves at their hours, after another is played" {
+  notes = crop(screen_after("p14c\x1b2"), dots.Area { column: 55, row: 17, columns: 25, rows: 5 })
+  expect notes.map(line => Text(line.trim_end())) == [
+    "   7 pm  Tight circles",
+    ">  8 pm (Chordal stroke)",
+    "   9 pm (Let it cool)",
+    "  10 pm",
+    "> your move  (penciled)",
+  ]
+}
+
+test "the keys offer Enter just while it has a move to play" {
+  expect screen_after("p1p").lines()[23].trim()
+    == "c let it cool  p plan  enter play as penciled  f finish  ? how to play  q quit"
+  expect screen_after(each("p1p\r", "p1p\r\r")) == screen_after("1")
+  expect not screen_after(each("", "1", "p1xp")).lines()[23].contains("enter")
+}
+
+test "twelve presses of Enter play a whole plan" {
+  party = screen_after(perfect_plan + "5\x7f7\x1b" + "\r".repeat(12))
+  expect party == screen_after("14c24c3c24c7") and party.contains("Score 100 of 100")
+}
+
+test "Enter plays each penciled move as its own key would" (number: MirrorNumber, turns: Turns) {
+  for used in 0..=turns.size {
+    expect screen_after("p{keys_for(turns)}p" + "\r".repeat(used), number)
+      == screen_after("{keys_for(turns[..used])}p{keys_for(turns[used..])}p", number)
+  }
+
+  expect screen_after("p{keys_for(turns)}p" + "\r".repeat(12) + "fy", number)
+    == screen_after(keys_for(turns) + "fy", number)
+}
+
+test "Enter does nothing on paper, and nor do p and Enter in a dialog" {
+  expect screen_after("p14\r") == screen_after("p14")
+
+  dialog = "p14p" + each("?", "f")
+  key = each("p", "\r")
+  expect screen_after(dialog + key) == screen_after(dialog)
+  expect screen_after(dialog + key + "\x1b") == screen_after("p14p")
+}
+
+test "Backspace and x rub nothing out in the workshop" {
+  expect screen_after("p14p" + each("\x7f", "x")) == screen_after("p14p")
 }

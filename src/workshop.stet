@@ -17,7 +17,7 @@ table warmth_look(warmth: Warmth) -> (Str, Style) {
   :hot  => ("~~~", Style { color: :red })
 }
 
-pub fn draw(edit frame: Frame, current: Game) {
+pub fn draw(edit frame: Frame, current: Game, penciled: [Stroke?]) {
   // Both pictures are of the latest test, so a warm one misleads in them too.
   claim chart.draw_bars called and ronchi.draw called
   claim before chart.draw_bars(_, _, heights, _) { heights == current.readings() }
@@ -33,7 +33,7 @@ pub fn draw(edit frame: Frame, current: Game) {
     current.last_cold_readings,
   )
   draw_strokes(edit frame, strokes_row)
-  notebook.draw(edit frame, chart.side_column, strokes_row + 2, current.turns)
+  notebook.draw(edit frame, chart.side_column, strokes_row + 2, current.turns, penciled)
   advice = notebook.advice(current.turns.size, current.is_cold(), current.readings())
   frame.put(0, advice_row, advice, Style { italic: true })
 }
@@ -84,7 +84,7 @@ pub fn draw_strokes(edit frame: Frame, top: Int) {
 
 // The workshop shows no more than a test would. Nothing calls this, since it's only here to be
 // proved.
-pub fn keeps_secret(a: Game, b: Game, background: Frame) -> ProofOnly<Bool> {
+pub fn keeps_secret(a: Game, b: Game, penciled: [Stroke?], background: Frame) -> ProofOnly<Bool> {
   proved require not a.is_finished and not b.is_finished and game.look_alike(a, b)
 
   claim result
@@ -94,7 +94,7 @@ pub fn keeps_secret(a: Game, b: Game, background: Frame) -> ProofOnly<Bool> {
   prove identical(a.readings(), b.readings())
 
   var first = copy background, second = copy background
-  draw(edit first, a)
-  draw(edit second, b)
+  draw(edit first, a, penciled)
+  draw(edit second, b, penciled)
   proof_only(identical(first, second))
 }
