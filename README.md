@@ -42,6 +42,8 @@ It needs a terminal of at least 80 by 24, with a font that has block and Braille
 |-|-|
 | 1 to 7 | Polish with that stroke, which takes a turn |
 | c | Let the mirror cool, which takes a turn |
+| p | Open the plan |
+| Enter | Play the move that's penciled for this turn |
 | f, then y | Declare it finished |
 | ? | Show how to play |
 | n, r | After the star party, play the next mirror or retry this one |
@@ -58,6 +60,56 @@ swells, the other figures can be too low.
 A stroke on a warm mirror is a gamble, since it may take off half more or half less. Cooling takes a
 turn, but the nights are free: each evening starts with a cold test, whatever you did last. If you
 always wait you'll run out of turns, and if you believe a warm test you'll dig a hole.
+
+## Planning on paper
+The plan does the sums, and leaves you the choices. It costs nothing, and knows only what you've been
+shown.
+
+```text
+ One More Polishing Session  mirror 1              Evening 2 of 3, 6 turns left
+
+ ON PAPER       12 ┤                                    Evening 1
+ not a test        │                                     7 pm  Center rub
+                 8 ┤                                     8 pm  Chordal stroke
+                   │                                     9 pm  Let it cool
+                 4 ┤                    █████           10 pm  Tight circles
+                   │               ▄▄▄▄▄██████████
+                 0 ┤███████████████████████████████████ Evening 2
+                   └ center ───────────────────── edge   7 pm  Tight circles
+ Would leave          0    0    0    1    4    2    0    8 pm  Chordal stroke *
+ By my count          2    2    5    8    8    5    0    9 pm (Wide circles)  *
+ Peak to valley 4, or 2 to 7 as the gambles fall        10 pm (Let it cool)
+
+ 1 Center rub        -4   -2    ·    ·    ·    ·    ·   Evening 3
+ 2 Tight circles     -1   -4   -2    ·    ·    ·    ·    7 pm (Short stroke)
+ 3 Wide circles       ·    ·   -2   -4   -1    ·    ·    8 pm  free
+ 4 Chordal stroke     ·    ·    ·   -1   -4   -2    ·    9 pm  free
+ 5 Rim pass           ·    ·    ·    ·    ·   -2   -4   10 pm  free
+ 6 Long W            -5   -4   -4   -3   -2   -1    ·
+ 7 Short stroke      -2   -2   -3   -3   -3   -3    ·   (penciled)  * a gamble
+
+ Pencil in a stroke with 1 to 7. Nothing on paper touches the mirror.
+ c pencil a rest  backspace rub out  x rub out all  escape back  p back  q quit
+```
+
+| Key | What it does on paper |
+|-|-|
+| 1 to 7, c | Pencil that move into the first free turn |
+| Backspace, x | Rub out the last penciled move, or all of them |
+| Escape, p | Go back to the workshop |
+
+"By my count" is the last cold test, less the listed wear of each stroke that you've played since.
+"Would leave" takes off the penciled strokes too, and it's the row that the chart draws. Both count
+from the lowest ring. The peak to valley is the largest figure of "Would leave", so it's how far the
+highest ring would stand above the lowest. A perfect mirror's is 0.
+
+Penciled moves are in parentheses. A stroke that's penciled, or played since the last cold test, is
+marked * as a gamble if the mirror could be warm at its turn. One rest isn't always enough, since a
+deep cut can outlast it. If any stroke is marked, the peak to valley also has its least and greatest
+value, over every way that the marked strokes could cut.
+
+Back in the workshop, tonight's notes show this evening's penciled moves, and Enter plays the next.
+Whatever you play uses up that turn's penciled move, and the others stay at their hours.
 
 ## What's proved
 - No move adds glass to any ring. A stroke on a cold mirror takes off exactly its listed wear, and

@@ -152,6 +152,7 @@ test "all of the help shows at 80 by 24, with its keys" {
     "Each stroke takes off the glass that its row shows. Glass never goes back on, so the only cure for a low ring is to bring down all the others. That costs nothing but time, since only the shape is scored.",
     "Polishing warms the glass. A warm ring swells, so it reads high beside the cooler ones. Readings count from the lowest ring, so if that one swells, the other figures can be too low.",
     "A stroke on a warm mirror may take off half more than its row shows, or half less. Cooling takes a turn, but the nights are free: each evening starts with a cold test, whatever you did last.",
+    "p opens the plan, where you pencil in moves for free and see what they would leave. Enter then plays them here. Peak to valley is how far the highest ring stands above the lowest. A stroke that could find the mirror warm is marked * as a gamble, and then the peak to valley has a range.",
     "escape back  q quit",
   ]
   expect screen_after("?\x1b").contains("12 turns left")
@@ -338,9 +339,10 @@ test "no screen or dialog promises which way a figure errs, except beside a cool
 
 const readme: Str = embed "../README.md"
 
-test "README.md's guide shows a real screen, and promises no more than a screen may" {
+test "README.md's guide shows real screens, and promises no more than a screen may" {
   guide = readme.cut_text("## What's proved").0
   expect guide.contains("```text\n{screen_after("14").trim_end()}\n```")
+  expect guide.contains("```text\n{screen_after("14c224p3c7").trim_end()}\n```")
   expect unfair_promises(guide) == []
 }
 

@@ -27,7 +27,13 @@ fn main() {
   terminal = Exec.stream(child, :input) else panic("it has no terminal")
   var screen = tui.Pane.new(80, 24, 0)
   wait_for(terminal, edit screen, "COLD TEST")
-  terminal.add("3".bytes)
+
+  // Nine gambles are the most that a plan can have. The last is listed beside the rim pass.
+  terminal.add("p666666666666".bytes)
+  wait_for(terminal, edit screen, "-4   10 pm (Long W)        *")
+  terminal.add("x3p".bytes)
+  wait_for(terminal, edit screen, "play as penciled")
+  terminal.add("\r".bytes)
   wait_for(terminal, edit screen, "WARM TEST")
   terminal.add("c".repeat(11).bytes)
   wait_for(terminal, edit screen, "TRUE PROFILE")
