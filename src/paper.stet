@@ -13,6 +13,14 @@ import ./workshop
 const turns_column = chart.side_column - 1
 
 pub fn draw(edit frame: Frame, current: Game, penciled: [Stroke?]) {
+  claim chart.draw_bars called
+  claim before chart.draw_bars(_, _, heights, _) {
+    heights
+      == sums.work_out(
+        current.turns, current.last_cold_turn, current.last_cold_readings, penciled,
+      ).would_leave
+  }
+
   worked =
     sums.work_out(current.turns, current.last_cold_turn, current.last_cold_readings, penciled)
   frame.put(0, 0, "ON PAPER", Style { ..pencil, bold: true })
@@ -38,4 +46,18 @@ fn peak_to_valley(worked: Sums) -> Text {
   as_listed = "Peak to valley {worked.peak_to_valley}"
   range = worked.range else return as_listed
   "{as_listed}, or {range.least} to {range.greatest} as the gambles fall"
+}
+
+// The paper knows no more than the player does. Nothing calls this, since it's only here to be
+// proved.
+pub fn knows_no_more(a: Game, b: Game, penciled: [Stroke?], background: Frame) -> ProofOnly<Bool> {
+  proved require a.turns == b.turns and a.last_cold_turn == b.last_cold_turn
+  proved require a.last_cold_readings == b.last_cold_readings
+
+  claim result
+
+  var first = copy background, second = copy background
+  draw(edit first, a, penciled)
+  draw(edit second, b, penciled)
+  proof_only(identical(first, second))
 }

@@ -32,11 +32,22 @@ pub type App {
 pub fn App.new(number: MirrorNumber) -> App { App { game: Game(number) } }
 
 fn App.pencil(edit self, turn: Stroke?) {
+  claim if (old @game).turns.size + (old @penciled).size < 12 {
+    @penciled == old @penciled + [turn]
+  } else {
+    @penciled == old @penciled
+  }
+
   if @game.turns.size + @penciled.size < game.turn_count { @penciled.push(turn) }
 }
 
 // Whatever is played uses up the turn's penciled move, so that the others stay at their hours.
 fn App.take_turn(edit self, turn: Stroke?) {
+  claim if not (old @game).is_finished {
+    @game.turns == (old @game).turns + [turn]
+      and @penciled == (old @penciled)[min(1, (old @penciled).size)..]
+  }
+
   @game.play(game.move_for(turn))
   if not @penciled.is_empty() { _ = @penciled.remove(0) }
 }
@@ -68,6 +79,11 @@ fn quit_key() {
 }
 
 fn screen(edit app: App) {
+  // Planning is free: whatever key is pressed on paper, the game is just as it was.
+  claim if (old app).is_planning and (old app).dialog is none and not (old app).game.is_finished {
+    identical(app.game, (old app).game)
+  }
+
   heading(app.game)
   ui.label("")
   if app.game.outcome() is some(outcome) {
