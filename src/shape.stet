@@ -39,7 +39,15 @@ pub fn above_lowest(heights: Rings) -> Rings {
 }
 
 // How far the highest ring stands above the lowest.
+pub spec fn spread(heights: [Int]) -> Int {
+  [a, b, c, d, e, f, g] = heights else return 0
+  max(max(max(a, b), max(c, d)), max(max(e, f), g))
+    - min(min(min(a, b), min(c, d)), min(min(e, f), g))
+}
+
 pub fn peak_to_valley(heights: Rings) -> Int {
+  claim result == spread(heights)
+
   var highest = 0
   for height in above_lowest(heights) { highest = max(highest, height) }
   highest

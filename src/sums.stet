@@ -1,7 +1,7 @@
 // The sums that the plan does for the player. They're worked out from what the player has been
 // shown, and never from the mirror, so they give nothing away.
 import ./gamble
-import ./shape { Rings }
+import ./shape { Rings, ring_count }
 import ./stroke { Stroke }
 
 pub data Sums {
@@ -26,6 +26,16 @@ pub fn work_out(
 ) -> Sums {
   require cold_turn <= turns.size
 
+  spec moves = turns + penciled
+  claim is_less_wear(result.count, cold_readings, turns[cold_turn..])
+  claim is_less_wear(result.would_leave, cold_readings, moves[cold_turn..])
+  claim result.peak_to_valley == shape.spread(result.would_leave)
+  claim result.gambles == gamble.marked(moves, cold_turn)
+  claim (result.range is none) == every marked in result.gambles { marked is none }
+  claim if result.range is some(range) and moves.size <= 12 {
+    gamble.is_range_of(range, result.would_leave, result.gambles)
+  }
+
   count = less_wear(cold_readings, turns[cold_turn..])
   would_leave = less_wear(count, penciled)
   gambles = gamble.among(turns + penciled, cold_turn)
@@ -34,8 +44,22 @@ pub fn work_out(
   Sums { count, would_leave, peak_to_valley: shape.peak_to_valley(would_leave), gambles, range }
 }
 
+// The listed wear of these moves on one ring.
+pub spec fn listed(moves: [Stroke?], ring: Int) -> Int {
+  moves.sum(move => if move is some(chosen) { chosen.wear.get(ring) else 0 } else { 0 })
+}
+
+// Whether `left` is `heights` less the listed wear of these moves, counting from the lowest ring.
+pub spec fn is_less_wear(left: Rings, heights: Rings, moves: [Stroke?]) -> Bool {
+  shape.counts_from_lowest(left) and every ring in 0..ring_count {
+    left[ring] - left[0] == heights[ring] - listed(moves, ring) - (heights[0] - listed(moves, 0))
+  }
+}
+
 fn less_wear(heights: Rings, moves: [Stroke?]) -> Rings {
+  claim is_less_wear(result, heights, moves)
+
   shape.above_lowest(shape.by_ring(ring => heights[ring] - moves.sum(move => wear(move)[ring])))
 }
 
-fn wear(move: Stroke?) -> Rings { move?.wear else [0; shape.ring_count] }
+fn wear(move: Stroke?) -> Rings { move?.wear else [0; ring_count] }
