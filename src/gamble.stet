@@ -87,6 +87,8 @@ pub data Range { least: Int, greatest: Int }
 
 // How much more glass the gambles take off a ring than is listed, with these grips.
 pub spec fn overcut(gambles: [Stroke?], grips: [Grip], ring: Int) -> Int {
+  claim if every marked in gambles { marked is none } { result == 0 }
+
   if gambles.is_empty() or grips.is_empty() or not 0 <= ring < ring_count { return 0 }
   earlier = overcut(gambles[..gambles.size - 1], grips[..grips.size - 1], ring)
   last = gambles[gambles.size - 1] else return earlier

@@ -268,3 +268,8 @@ pub spec fn look_alike(a: Game, b: Game) -> Bool {
 spec fn swollen(current: Game, ring: Int) -> Int {
   (current.mirror.surface.get(ring) else 0) + (current.mirror.heat.get(ring) else 0)
 }
+
+// These two let a proof in another module speak of what's hidden. No code can call them.
+pub spec fn true_mirror(current: Game) -> Mirror { current.mirror }
+
+pub spec fn latest_grip(current: Game) -> Grip { current.grips.last() else :steady }
