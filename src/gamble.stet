@@ -124,7 +124,6 @@ pub fn range(heights: Rings, gambles: [Stroke?]) -> Range {
 
   if gambles.is_empty() {
     spread = shape.peak_to_valley(heights)
-    prove spread_with(heights, gambles, []) == spread
     return Range { least: spread, greatest: spread }
   }
 

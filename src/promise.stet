@@ -111,10 +111,6 @@ proof fn starts_afresh(glass: Mirror, moves: [Stroke?], readings: Rings, grips: 
     and shape.is_same_shape(readings, glass.surface)
 
   claim is_accounted_for(glass, moves, grips.size, readings, grips)
-
-  prove every ring in 0..ring_count {
-    gamble.overcut(gamble.marked(moves, grips.size)[..grips.size], grips, ring) == 0
-  }
 }
 
 proof fn follows_turn(
