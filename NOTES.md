@@ -47,7 +47,8 @@ None. SPEC.md gives no numbers, so the rings, strokes, evenings and scoring are 
 - The plan's gambles are worked out from the moves since the last cold test alone, and never from
   warm readings or heat marks. Strokes from before that test have no mark.
 - The plan's range lets every marked stroke cut light, steady or deep, even where the cuts before it
-  would have left the mirror cold. It's given whenever a stroke is marked, even if its ends are equal.
+  would have left the mirror cold. It's given whenever a stroke is marked, even if its ends are
+  equal.
 - With no turn free, penciling does nothing. Rubbing out never touches a played turn.
 - A retry or a new mirror starts with nothing penciled. At the star party and in a dialog, p and
   Enter do nothing.

@@ -133,13 +133,26 @@ Whatever you play uses up that turn's penciled move, and the others stay at thei
   steadily. That doesn't promise a score of 100 in twelve turns, where some of them have to be warm.
   On about one mirror in 130, the best that you can score is 98.
 - The workshop shows no more than a test would. Two unfinished games with the same turns, readings,
-  heat marks and last cold test are drawn just the same, whatever their true shapes. This covers the
-  chart, the bands, the figures, the strokes, the notes and the advice.
+  heat marks, last cold test and penciled moves are drawn just the same, whatever their true shapes.
+  This covers the chart, the bands, the figures, the strokes, the notes and the advice.
+- Planning is free. No key that's pressed on paper changes the mirror, its heat, your turns or your
+  luck.
+- The paper keeps its word. On any mirror, after any turns, if you play the penciled moves then the
+  true peak to valley is within the plan's range. If no stroke was marked, the true shape is "Would
+  leave". This proof stops at the sums, and showing them is only tested.
+- The plan's two rows and its peak to valley follow the rules above. It has a range just when a
+  stroke is marked, and the range's ends are the least and the greatest that the marked strokes can
+  give.
+- The paper knows no more than you do. Two games with the same turns, last cold test and penciled
+  moves, which were last cold at the same turn, have their plans drawn just the same. This covers all
+  but the heading and the list of keys.
+- Penciling adds a move after the others, if a turn is free. Playing a turn uses up the first
+  penciled move, and keeps the rest in order.
 - The workshop's bars and bands are drawn from the latest readings. The star party's are drawn from
-  the final profile, and Saturn from the final score. These proofs stop at the numbers that each
-  picture is given.
+  the final profile, and Saturn from the final score. The plan's bars are drawn from "Would leave".
+  These proofs stop at the numbers that each picture is given.
 
-The proofs about dealing, scoring and drawing cover the calls that return. The score would overflow
+The proofs about dealing, scoring, planning and drawing cover the calls that return. The score would overflow
 at heights near a billion. Heights are proved to stay between -84 and 40, and scoring is tested at
 those limits.
 
@@ -150,11 +163,14 @@ screen that calls the scoring function for itself.
 - That the heading, the list of keys and the dialogs give nothing away. Generated games are compared
   with others that test alike and differ in all that's hidden.
 - That the figures, heat marks, scores and advice on the screen are the game's, and that the pictures
-  match the figures. Three whole screens are compared with the files in src/screens.
+  match the figures. Four whole screens are compared with the files in src/screens.
+- That the plan's screen shows its sums, turns and marks, and that the notes show the penciled moves.
+- That a stroke is marked only if the mirror really could be warm. Every evening that could be planned
+  is compared with a model that tries all the ways that its strokes could cut.
 - That the words promise no more than is proved about which way a warm test errs. The screens of
   generated games, and the guide above, may say "high" or "low" only in a few listed phrases.
-- That all of the help shows at 80 by 24, and that the sample screen above is the game's.
+- That all of the help shows at 80 by 24, and that the sample screens above are the game's.
 - What the pictures look like, and that only a level profile has straight bands.
-- What each key does, and the exit codes.
+- What each key does, including that opening the plan changes nothing, and the exit codes.
 - That a warm stroke's three outcomes are equally likely, and that careful play scores better.
 - That dealing finds a mirror, and doesn't go on passing them over.
