@@ -1,7 +1,14 @@
 # Notes
 
 ## Open questions
-None. SPEC.md gives no numbers, so the rings, strokes, evenings and scoring are our own.
+- Should the finishing dialog give a peak to valley while the mirror is warm? The ticket asks for the
+  true figure, and makes no exception. But rule 6 hides the true shape of a warm mirror, and asking
+  is free, so f and then n would tell how a gamble went without spending a turn on cooling. The
+  ticket doesn't name rule 6, so the rule stands, and the figure is "unknown" until the mirror is
+  cold. The warm test's figure won't do in its place, since it would break rule 12. The plan's range
+  would keep rule 12, but it would need a second exception to rule 6.
+
+SPEC.md gives no numbers, so the rings, strokes, evenings and scoring are our own.
 
 ## Rules that must always hold
 1. Polishing only ever takes glass off, in whole units. On a cold mirror, a stroke takes off
@@ -25,6 +32,9 @@ None. SPEC.md gives no numbers, so the rings, strokes, evenings and scoring are 
     the range given. If no stroke was marked, its true shape is just "Would leave".
 11. The paper knows no more than I do. Two games with the same turns, last cold test and penciled
     moves, and which were last cold at the same turn, show the same plan.
+12. The star party never contradicts what the finishing dialog told me just before I pressed y.
+13. Asking is free. If I open that dialog and back out, the mirror, its heat, my turns, my luck and my
+    plan are as they were.
 
 ## Other rules that a player would notice
 - The score is 40000 / (400 + U), rounded down, where U adds up the squared difference in height of
@@ -50,6 +60,8 @@ None. SPEC.md gives no numbers, so the rings, strokes, evenings and scoring are 
   would have left the mirror cold. It's given whenever a stroke is marked, even if its ends are
   equal.
 - With no turn free, penciling does nothing. Rubbing out never touches a played turn.
+- On a warm mirror, the finishing dialog says "Peak to valley unknown, with 11 turns left." That's so
+  even if no stroke was a gamble, and the plan's count is sure to be right.
 - A retry or a new mirror starts with nothing penciled. At the star party and in a dialog, p and
   Enter do nothing.
 - Mirrors are numbered 0 to 4294967295, and the one after the last is 0. A random one is 1 to 9999.
