@@ -111,6 +111,10 @@ value, over every way that the marked strokes could cut.
 Back in the workshop, tonight's notes show this evening's penciled moves, and Enter plays the next.
 Whatever you play uses up that turn's penciled move, and the others stay at their hours.
 
+## Finishing
+The star party gives the true peak to valley above the score, and what it was at the start. Those are
+the largest figures of "True height" and of "At the start".
+
 ## What's proved
 - No move adds glass to any ring. A stroke on a cold mirror takes off exactly its listed wear, and
   one on a warm mirror takes off that, or half more, or half less, with the half rounded down.

@@ -4,7 +4,7 @@ import ./shape { Rings, ring_count }
 
 const label_width = 19
 const ring_width = 5
-const width = label_width + ring_count * ring_width
+pub const width = label_width + ring_count * ring_width
 
 // Where there's room for something beside the chart.
 pub const side_column = width + 2

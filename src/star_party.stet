@@ -30,9 +30,18 @@ pub fn draw(edit frame: Frame, outcome: Outcome) {
   chart.draw_bars(edit frame, 0, outcome.profile, [glass; ring_count])
   chart.draw_figures(edit frame, chart.height, "True height", outcome.profile, Style { bold: true })
   chart.draw_figures(edit frame, chart.height + 1, "At the start", outcome.starting_profile, faint)
+  draw_peak_to_valley(edit frame, chart.height + 2, outcome)
   ronchi.draw(edit frame, chart.side_column, outcome.profile, glass)
   saturn.draw(edit frame, eyepiece, outcome.score)
   draw_score(edit frame, eyepiece.columns + 1, eyepiece.row + 2, outcome)
+}
+
+// This line is too long to go beside the eyepiece, so it ends above the score, at the chart's edge.
+fn draw_peak_to_valley(edit frame: Frame, row: Int, outcome: Outcome) {
+  at_end = shape.peak_to_valley(outcome.profile)
+  at_start = shape.peak_to_valley(outcome.starting_profile)
+  line = "Peak to valley {at_end}, from {at_start} at the start."
+  frame.put(chart.width - line.size, row, line, Style { bold: true })
 }
 
 fn draw_score(edit frame: Frame, column: Int, top: Int, outcome: Outcome) {

@@ -673,3 +673,30 @@ test "Enter does nothing on paper, and nor do p and Enter in a dialog" {
 test "Backspace and x rub nothing out in the workshop" {
   expect screen_after("p14p" + each("\x7f", "x")) == screen_after("p14p")
 }
+
+// Finishing.
+
+fn largest(screen: Str, label: Str) -> Int { heights(screen, label).max() else panic("no rings") }
+
+test "the star party gives the peak to valley, whether it got better, got worse or stayed" {
+  (number, keys, score, line) = each(
+    (1, "fy", 28, "Peak to valley 16, from 16 at the start."),
+    (1, "14c24c3c24cp7\x1bfy", 88, "Peak to valley 3, from 16 at the start."),
+    (1, "14c24c3c24c7", 100, "Peak to valley 0, from 16 at the start."),
+    (1, "6c6c6cfy", 23, "Peak to valley 17, from 16 at the start."),
+    (2, "66ccfy", 32, "Peak to valley 12, from 20 at the start."),
+  )
+  party = screen_after(keys, MirrorNumber(number))
+  expect party.contains(line) and party.contains("Score {score} of 100")
+}
+
+test "the star party's peaks to valley are the largest figures of its two rows" (
+  number: MirrorNumber,
+  turns: Turns,
+) {
+  for ending in ["fy", "5".repeat(12)] {
+    party = screen_after(keys_for(turns) + ending, number)
+    (at_end, at_start) = (largest(party, "True height"), largest(party, "At the start"))
+    expect party.contains(" Peak to valley {at_end}, from {at_start} at the start. ")
+  }
+}

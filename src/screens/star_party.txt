@@ -10,7 +10,7 @@
                    └ center ───────────────────── edge   ⠘⡄  ⢀⣀⣹⣧ ⠸⣿⣿⠇ ⣼⣏⣀⡀  ⢠⠃
  True height          3    6    5    4    7    5    0     ⠘⢆ ⣿⣿⣿⡿⠂ ⣿⣿ ⠐⢿⣿⣿⣿ ⡰⠃
  At the start         8   12    9   10   16    9    0      ⠈⠳⢿⣿⡟  ⢰⣿⣿⡆  ⢻⣿⡿⠞⠁
-                                                              ⠉⠓⠤⢤⣸⣿⣿⣇⡤⠤⠚⠉
+                Peak to valley 7, from 16 at the start.       ⠉⠓⠤⢤⣸⣿⣿⣇⡤⠤⠚⠉
                         ⠄ ⠄ ⠄                            Straight means perfect
               ⠄⠁⠄⠅⢅⢕⢅⢕⢅⢕⢅⠕⢅⢕⢅⠕⢅⠅⢅⠅⠄⠅⠄
         ⠄ ⠄⠁⠄⢕⢅⢕⢵⢕⢵⢽⢵⢝⢽⢝⢵⢝⢵⢕⢕⢝⢵⢕⢕⢕⢕⠕⠅⠅⠄⠁  Score 64 of 100
