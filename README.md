@@ -112,6 +112,16 @@ Back in the workshop, tonight's notes show this evening's penciled moves, and En
 Whatever you play uses up that turn's penciled move, and the others stay at their hours.
 
 ## Finishing
+Finishing can't be taken back, so f asks first, and backing out costs nothing. The dialog says what
+you'd be settling for:
+
+    Peak to valley 16, with 10 turns left.
+    2 penciled moves won't be played.
+
+The figure is the mirror's own, so penciled moves don't count toward it. While the mirror is warm it
+says "unknown", since only a cold test reads true. The second line shows if anything is penciled, for
+any evening.
+
 The star party gives the true peak to valley above the score, and what it was at the start. Those are
 the largest figures of "True height" and of "At the start".
 

@@ -4,6 +4,7 @@ import extra/tui { Style }
 import ./chart { faint }
 import ./game { Game, MirrorNumber }
 import ./paper
+import ./shape
 import ./star_party
 import ./stroke { Stroke }
 import ./workshop
@@ -115,8 +116,11 @@ fn heading(current: Game) {
 
 fn time_left(turns_used: Size) -> Text {
   evening = turns_used / game.turns_per_evening + 1
-  turns_left = game.turn_count - turns_used
-  "Evening {evening} of {game.evening_count}, {turns_left.with_noun("turn", "turns")} left"
+  "Evening {evening} of {game.evening_count}, {turns_left(turns_used)}"
+}
+
+fn turns_left(turns_used: Size) -> Text {
+  "{(game.turn_count - turns_used).with_noun("turn", "turns")} left"
 }
 
 fn workshop_keys(edit app: App) {
@@ -172,6 +176,7 @@ fn finish_dialog(edit app: App) {
       }
     )
 
+    ui.text(settling_for(app.game, app.penciled))
     if ui.is_pressed(:char('y'), help: "finish") {
       app.game.play(:finish)
       app.dialog = none
@@ -184,4 +189,21 @@ fn finish_dialog(edit app: App) {
     quit_key()
     ui.key_help()
   })
+}
+
+// What the player would be left with, and would give up, by finishing now.
+fn settling_for(current: Game, penciled: [Stroke?]) -> Text {
+  figure = if known_peak_to_valley(current) is some(units) { "{units}" } else { "unknown" }
+  var lines = "Peak to valley {figure}, with {turns_left(current.turns.size)}."
+  if not penciled.is_empty() {
+    lines.add("\n{penciled.size.with_noun("penciled move", "penciled moves")} won't be played.")
+  }
+
+  lines
+}
+
+// A warm mirror has no figure to give. Its test's could be contradicted by the star party, and its
+// true one would tell how a gamble went, without a turn spent on cooling.
+fn known_peak_to_valley(current: Game) -> Int? {
+  if current.is_cold() { shape.peak_to_valley(current.readings()) } else { none }
 }

@@ -31,12 +31,16 @@ fn main() {
   // Nine gambles are the most that a plan can have. The last is listed beside the rim pass.
   terminal.add("p666666666666".bytes)
   wait_for(terminal, edit screen, "-4   10 pm (Long W)        *")
-  terminal.add("x3p".bytes)
+  terminal.add("pf".bytes)
+  wait_for(terminal, edit screen, ", with 12 turns left.")
+  wait_for(terminal, edit screen, "12 penciled moves won't be played.")
+  terminal.add("npx3p".bytes)
   wait_for(terminal, edit screen, "play as penciled")
   terminal.add("\r".bytes)
   wait_for(terminal, edit screen, "WARM TEST")
   terminal.add("c".repeat(11).bytes)
   wait_for(terminal, edit screen, "TRUE PROFILE")
+  wait_for(terminal, edit screen, " at the start.")
   terminal.add("q".bytes)
 
   // Read to the end, since it can't end while the terminal's buffer is full.
