@@ -162,23 +162,33 @@ the largest figures of "True height" and of "At the start".
   but the heading and the list of keys.
 - Penciling adds a move after the others, if a turn is free. Playing a turn uses up the first
   penciled move, and keeps the rest in order.
+- The finishing dialog has a peak to valley just when the mirror is cold. It's the true one, and it's
+  that of the final profile if you finish then. This proof stops at the number, and showing it is
+  only tested.
+- The dialog's lines on the peak to valley, the turns and the penciled moves say no more than a test
+  would. They're the same for two games with the same turns, readings, heat marks, last cold test and
+  penciled moves.
+- Unless you finish, no key that the finishing dialog takes changes the game or the plan. That opening
+  it changes nothing, and that it holds back the workshop's keys, is only tested.
 - The workshop's bars and bands are drawn from the latest readings. The star party's are drawn from
   the final profile, and Saturn from the final score. The plan's bars are drawn from "Would leave".
   These proofs stop at the numbers that each picture is given.
 
-The proofs about dealing, scoring, planning and drawing cover the calls that return. The score would overflow
-at heights near a billion. Heights are proved to stay between -84 and 40, and scoring is tested at
-those limits.
+The proofs about dealing, scoring, planning, finishing and drawing cover the calls that return. The
+score would overflow at heights near a billion. Heights are proved to stay between -84 and 40, and
+scoring is tested at those limits.
 
 That a new mirror scores 30 or less is checked each time that one is dealt. The build refuses a
 screen that calls the scoring function for itself.
 
 ## What's only tested
-- That the heading, the list of keys and the dialogs give nothing away. Generated games are compared
-  with others that test alike and differ in all that's hidden.
+- That the heading, the list of keys and the rest of the dialogs give nothing away. Generated games
+  are compared with others that test alike and differ in all that's hidden.
 - That the figures, heat marks, scores and advice on the screen are the game's, and that the pictures
   match the figures. Four whole screens are compared with the files in src/screens.
 - That the plan's screen shows its sums, turns and marks, and that the notes show the penciled moves.
+- That the finishing dialog shows in full, and agrees with the heading, the plan and the star party.
+  That the star party's peaks to valley are the largest figures of its two rows.
 - That a stroke is marked only if the mirror really could be warm. Every evening that could be planned
   is compared with a model that tries all the ways that its strokes could cut.
 - That the words promise no more than is proved about which way a warm test errs. The screens of

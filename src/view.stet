@@ -167,6 +167,10 @@ fn help_dialog(edit app: App) {
 
 // The key that finishes is next to the one that cools, and can't be taken back.
 fn finish_dialog(edit app: App) {
+  // Asking is free: unless the player finishes, the game and the plan are just as they were.
+  claim app.game.is_finished or identical(app.game, (old app).game)
+  claim app.penciled == (old app).penciled
+
   ui.dialog("finish", "Declare the mirror finished?", gap: 1, () => {
     ui.text(
       if app.game.is_cold() {
@@ -205,5 +209,29 @@ fn settling_for(current: Game, penciled: [Stroke?]) -> Text {
 // A warm mirror has no figure to give. Its test's could be contradicted by the star party, and its
 // true one would tell how a gamble went, without a turn spent on cooling.
 fn known_peak_to_valley(current: Game) -> Int? {
+  claim (result is not none) == current.is_cold()
+  claim if result is some(units) { units == shape.spread(game.true_mirror(current).surface) }
+
   if current.is_cold() { shape.peak_to_valley(current.readings()) } else { none }
+}
+
+// The star party bears out any figure that the dialog gave. Nothing calls this or the next
+// function, since they're only here to be proved.
+pub fn is_borne_out(take current: Game) -> ProofOnly<Bool> {
+  claim result
+
+  told = known_peak_to_valley(current)
+  current.play(:finish)
+  outcome = current.outcome() else return proof_only(false)
+  proof_only(if told is some(units) { units == shape.spread(outcome.profile) } else { true })
+}
+
+// The dialog says no more than a test would.
+pub fn tells_no_more(a: Game, b: Game, penciled: [Stroke?]) -> ProofOnly<Bool> {
+  proved require game.look_alike(a, b)
+
+  claim result
+
+  (first, second) = (settling_for(a, penciled), settling_for(b, penciled))
+  proof_only(first == second)
 }
