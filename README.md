@@ -126,6 +126,10 @@ The star party gives the true peak to valley above the score, and what it was at
 the largest figures of "True height" and of "At the start".
 
 ## What's proved
+These are proofs about the game's moves and numbers. That each key makes the right move, and that the
+screen shows the right numbers, is only tested.
+
+### The mirror
 - No move adds glass to any ring. A stroke on a cold mirror takes off exactly its listed wear, and
   one on a warm mirror takes off that, or half more, or half less, with the half rounded down.
 - Cooling, by choice or overnight, never changes the true shape, and nor does finishing.
@@ -137,46 +141,52 @@ the largest figures of "True height" and of "At the start".
 - Beside a ring with a weaker heat mark, a ring with a stronger one always reads higher than it truly
   stands.
 - The last cold test is brought up to date whenever the mirror is cold, and never while it's warm.
-- The score follows the formula in NOTES.md. Two profiles that differ by the same amount in every
-  ring get the same score, and only a level one scores 100. The final profile and score are those of
-  the true surface, and the starting ones are those of the mirror that was dealt.
-- A stroke or a rest takes one turn and is recorded as it was made, and no move panics. The game
-  ends only at the twelfth turn, or when you finish, and after that no move changes anything. The
-  game gives out its outcome only once it has ended.
 - For every mirror that's dealt, there are eight strokes that make it perfect if they all cut
-  steadily. That doesn't promise a score of 100 in twelve turns, where some of them have to be warm.
-  On about one mirror in 130, the best that you can score is 98.
-- The workshop shows no more than a test would. Two unfinished games with the same turns, readings,
-  heat marks, last cold test and penciled moves are drawn just the same, whatever their true shapes.
-  This covers the chart, the bands, the figures, the strokes, the notes and the advice.
+  steadily. That doesn't promise a score of 100, since twelve turns are too few to make all eight on
+  a cold mirror.
+
+### Turns, finishing and the score
+- A stroke or a rest takes one turn, and is recorded as it was made. The game ends only at the twelfth
+  turn, or when you finish, and after that no move changes anything.
+- The finishing dialog has a peak to valley just when the mirror is cold, and it's the true one.
+- Any key in that dialog either ends the game or leaves it just as it was, and none changes the plan.
+  Which keys end it is only tested. So is that y finishes the mirror as it stands, with the peak to
+  valley that you were told.
+- The score follows the formula in NOTES.md. Lowering every ring equally doesn't change it, and only a
+  level mirror scores 100.
+- The final profile and score are those of the true shape, and the starting ones are those of the
+  mirror that was dealt.
+
+### The plan
 - Planning is free. No key that's pressed on paper changes the mirror, its heat, your turns or your
   luck.
 - The paper keeps its word. On any mirror, after any turns, if you play the penciled moves then the
   true peak to valley is within the plan's range. If no stroke was marked, the true shape is "Would
-  leave". This proof stops at the sums, and showing them is only tested.
-- The plan's two rows and its peak to valley follow the rules above. It has a range just when a
-  stroke is marked, and the range's ends are the least and the greatest that the marked strokes can
-  give.
-- The paper knows no more than you do. Two games with the same turns, last cold test and penciled
-  moves, which were last cold at the same turn, have their plans drawn just the same. This covers all
-  but the heading and the list of keys.
+  leave".
+- "By my count", "Would leave" and the peak to valley are worked out as "Planning on paper" says.
+- There's a range just when a stroke is marked. Its ends are the least and the greatest if every
+  marked stroke may cut light, steady or deep. Real play can't always reach them, since a marked stroke
+  may turn out to find the mirror cold.
 - Penciling adds a move after the others, if a turn is free. Playing a turn uses up the first
   penciled move, and keeps the rest in order.
-- The finishing dialog has a peak to valley just when the mirror is cold. It's the true one, and it's
-  that of the final profile if you finish then. This proof stops at the number, and showing it is
-  only tested.
-- The dialog's lines on the peak to valley, the turns and the penciled moves say no more than a test
-  would. They're the same for two games with the same turns, readings, heat marks, last cold test and
-  penciled moves.
-- Unless you finish, no key that the finishing dialog takes changes the game or the plan. That opening
-  it changes nothing, and that it holds back the workshop's keys, is only tested.
-- The workshop's bars and bands are drawn from the latest readings. The star party's are drawn from
-  the final profile, and Saturn from the final score. The plan's bars are drawn from "Would leave".
-  These proofs stop at the numbers that each picture is given.
 
-The proofs about dealing, scoring, planning, finishing and drawing cover the calls that return. The
-score would overflow at heights near a billion. Heights are proved to stay between -84 and 40, and
-scoring is tested at those limits.
+### What you're shown
+- The game gives out the final profile and score only once it has ended.
+- The workshop shows no more than a test would. Two unfinished games with the same turns, readings,
+  heat marks, last cold test and penciled moves are drawn just the same, whatever their true shapes.
+  So are the finishing dialog's lines on the peak to valley, the turns and the penciled moves.
+- The paper knows no more than you do. Two games with the same turns, last cold test and penciled
+  moves, which were last cold at the same turn, have their plans drawn just the same.
+- Each picture is given the right numbers. The workshop's bars and bands get the latest readings, and
+  the plan's bars get "Would leave". The star party's bars and bands get the final profile, and
+  Saturn gets the final score.
+
+The proofs that nothing is given away leave out the heading, the list of keys and the rest of the
+dialogs.
+
+### Crashes, and other checks
+Making a move and taking a test are proved never to crash. That dealing, scoring, planning and drawing
+don't crash is only tested.
 
 That a new mirror scores 30 or less is checked each time that one is dealt. The build refuses a
 screen that calls the scoring function for itself.
@@ -195,6 +205,12 @@ screen that calls the scoring function for itself.
   generated games, and the guide above, may say "high" or "low" only in a few listed phrases.
 - That all of the help shows at 80 by 24, and that the sample screens above are the game's.
 - What the pictures look like, and that only a level profile has straight bands.
-- What each key does, including that opening the plan changes nothing, and the exit codes.
+- What each key does, and the exit codes. That includes that opening the plan changes nothing, that
+  opening the finishing dialog and backing out is free, and that a dialog holds back the
+  workshop's keys.
+- That the roughest mirrors that a game could end with can be scored.
 - That a warm stroke's three outcomes are equally likely, and that careful play scores better.
 - That dealing finds a mirror, and doesn't go on passing them over.
+
+It's neither proved nor tested that a score of 100 is usually within reach. A search of the first
+100,000 mirrors found that it is on all but about one in 130, where the best is 98.
