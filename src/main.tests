@@ -2,6 +2,7 @@
 import sockets { FakeSignals }
 import system { FakeEnv, FakeLog, FakeStdin, FakeStdout }
 import unix { FakeTerminal }
+import extra/tui
 
 with Env = FakeEnv.new(),
   Log = FakeLog.new(),
@@ -57,4 +58,48 @@ test "a mirror number that's out of range is refused" {
   run_as_written()
   Env.arguments = ["--mirror", each("-1", "4294967296", "big")]
   expect main() == 2
+}
+
+// Returns what the terminal shows of mirror 1 after these keys. Each key's bytes arrive together,
+// and there's a pause between one key and the next.
+fn screen_after(keys: [Text], pause: Duration = 1s) -> Text {
+  Env.arguments = ["--mirror", "1"]
+  Stdout.out = []
+  for index, key in keys { Stdin.after(pause * (index + 1), key) }
+  Stdin.after(pause * keys.size + 2s, "\x03")
+  expect main() == 130
+
+  // The game's screen goes when the terminal is put back.
+  var pane = tui.Pane.new(80, 24, 0)
+  _ = pane.push(Stdout.out.cut_bytes("\x1b[?1049l").0)
+  pane.frame(0).text()
+}
+
+fn plain(keys: Str) -> List<Text> { keys.char_list().map(key => "{key}") }
+
+fn with_alt(keys: Str) -> List<Text> { keys.char_list().map(key => "\x1b{key}") }
+
+test "keys with Alt leave the plan as it was" {
+  run_as_written()
+  plan = screen_after(plain("p14"))
+  expect plan.contains("12 turns left") and view.figures(plan, "Would leave") == "4 10 9 9 12 7 0"
+  expect plan.contains("(Center rub)") and plan.contains("(Chordal stroke)")
+
+  strays = with_alt("3cx\r\x7fq")
+  for count in 1..=strays.size { expect screen_after(plain("p14") + strays[..count]) == plan }
+}
+
+test "keys with Alt leave the workshop and its dialogs as they were, and Escape alone works" {
+  run_as_written()
+  var keys = with_alt("3f")
+  expect screen_after(keys) == screen_after([])
+
+  keys += plain("?") + with_alt("3")
+  expect screen_after(keys).contains("How to play")
+
+  keys += plain("?f") + with_alt("3y")
+  expect screen_after(keys).contains("Peak to valley 16, with 12 turns left.")
+
+  played = screen_after(keys + plain("\x1b3"))
+  expect view.figures(played, "Reading") == "8 13 9 9 17 10 0" and played.contains("11 turns left")
 }

@@ -23,7 +23,7 @@ fn screen_after(keys: Str, number: MirrorNumber = 1) -> Text {
 }
 
 // Returns what the row with this label has in the rings' columns.
-fn figures(screen: Str, label: Str) -> Text {
+pub fn figures(screen: Str, label: Str) -> Text {
   line =
     screen.lines().first_where(line => line.trim().starts_with(label)) else return "no such row"
   line.trim().trim_prefix(label).words().list().first_items(7).join(" ")
