@@ -67,7 +67,7 @@ fn screen_after(keys: [Text], pause: Duration = 1s) -> Text {
   Stdout.out = []
   for index, key in keys { Stdin.after(pause * (index + 1), key) }
   Stdin.after(pause * keys.size + 2s, "\x03")
-  expect main() == 130
+  expect main() == 130 and Stdin.scheduled.is_empty()
 
   // The game's screen goes when the terminal is put back.
   var pane = tui.Pane.new(80, 24, 0)
@@ -102,4 +102,17 @@ test "keys with Alt leave the workshop and its dialogs as they were, and Escape 
 
   played = screen_after(keys + plain("\x1b3"))
   expect view.figures(played, "Reading") == "8 13 9 9 17 10 0" and played.contains("11 turns left")
+}
+
+// Keys of several bytes: a letter, Up, Delete, F1, F5, and the keypad's Enter, 3 and middle key.
+const long_keys: List<Text> = [
+  "é", "\x1b[A", "\x1b[3~", "\x1bOP", "\x1b[15~", "\x1bOM", "\x1bOs", "\x1bOu", "\x1b[E", "\x1b[G",
+]
+
+test "no key with Alt changes any screen, or ends the program" {
+  run_as_written()
+  before = plain(each("", "1p4p", "1p42", "1?", "1f", "1fy"))
+  screen = screen_after(before)
+  keys = List.filled_by(128, byte => "{Char(u8(byte))}") + long_keys
+  expect keys.filter(key => screen_after(before + ["\x1b{key}"]) != screen) == []
 }
