@@ -35,6 +35,8 @@ SPEC.md gives no numbers, so the rings, strokes, evenings and scoring are our ow
 12. The star party never contradicts what the finishing dialog told me just before I pressed y.
 13. Asking is free. If I open that dialog and back out, the mirror, its heat, my turns, my luck and my
     plan are as they were.
+14. No key pressed with Alt changes anything, if its bytes arrive together. That includes Escape and
+    Ctrl-C. README.md gives the limit for a slow link.
 
 ## Other rules that a player would notice
 - The score is 40000 / (400 + U), rounded down, where U adds up the squared difference in height of

@@ -49,6 +49,13 @@ It needs a terminal of at least 80 by 24, with a font that has block and Braille
 | n, r | After the star party, play the next mirror or retry this one |
 | q | Quit. Nothing is saved |
 
+A key that's pressed with Alt does nothing. A terminal sends it as Escape and then that key, so the
+game can only tell the two apart by time, and the limit is 50 ms. If a slow link splits a key by more
+than that, one with Alt, or one such as Delete, can look like Escape and then others. That can close
+the plan or a dialog, and play a turn. Alt with Escape, or with a key such as Delete, has to arrive
+in one piece. And a key that follows Escape within 50 ms may be taken for one with Alt, so that neither
+does anything.
+
 ## Playing
 The chart shows how far each of seven rings stands above the ideal curve, counting from the lowest.
 Get them level. You have three evenings of four turns.
@@ -158,8 +165,8 @@ screen shows the right numbers, is only tested.
   mirror that was dealt.
 
 ### The plan
-- Planning is free. No key that's pressed on paper changes the mirror, its heat, your turns or your
-  luck.
+- Planning is free. No key that the game reads on paper changes the mirror, its heat, your turns or
+  your luck. That one press is read as one key is only tested, and has the limit in "Running it".
 - The paper keeps its word. On any mirror, after any turns, if you play the penciled moves then the
   true peak to valley is within the plan's range. If no stroke was marked, the true shape is "Would
   leave".
@@ -208,6 +215,8 @@ screen that calls the scoring function for itself.
 - What each key does, and the exit codes. That includes that opening the plan changes nothing, that
   opening the finishing dialog and backing out is free, and that a dialog holds back the
   workshop's keys.
+- That a key with Alt does nothing. Every ASCII key and ten longer ones are sent with Alt, as a
+  terminal's bytes, on every screen and in every dialog.
 - That the roughest mirrors that a game could end with can be scored.
 - That a warm stroke's three outcomes are equally likely, and that careful play scores better.
 - That dealing finds a mirror, and doesn't go on passing them over.

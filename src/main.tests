@@ -116,3 +116,10 @@ test "no key with Alt changes any screen, or ends the program" {
   keys = List.filled_by(128, byte => "{Char(u8(byte))}") + long_keys
   expect keys.filter(key => screen_after(before + ["\x1b{key}"]) != screen) == []
 }
+
+test "Escape counts as Alt if the next key comes within 50 ms, and by itself if not" {
+  run_as_written()
+  expect screen_after(plain("p\x1b3"), pause: 45ms) == screen_after(plain("p"))
+  expect screen_after(plain("p\x1b3"), pause: 55ms) == screen_after(plain("3"))
+  expect screen_after(plain("p\x1b\x1b"), pause: each(30ms, 1s)) == screen_after([])
+}

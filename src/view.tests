@@ -11,9 +11,14 @@ fn render(edit session: ui.Session, edit app: App) -> Text {
   session.render((edit provider) => with ui.View = edit provider { show(edit app) }).text()
 }
 
+// The keys are sent one at a time, since Escape and another key together would be Alt and that key.
+fn press(edit session: ui.Session, keys: Str) {
+  for key in keys.chars { session.send_keys("{key}") }
+}
+
 fn frame_after(keys: Str, take app: App) -> Frame {
   var session = ui.Session.new((80, 24))
-  session.send_keys(keys, uses_alt: false)
+  press(edit session, keys)
   session.render((edit provider) => with ui.View = edit provider { show(edit app) })
 }
 
@@ -444,7 +449,7 @@ test "two warm mirrors can look the same, and yet end with different profiles" {
 
 fn app_after(keys: Str, take app: App) -> App {
   var session = ui.Session.new((80, 24))
-  session.send_keys(keys, uses_alt: false)
+  press(edit session, keys)
   _ = render(edit session, edit app)
   app
 }

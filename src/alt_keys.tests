@@ -1,0 +1,16 @@
+test "Alt-Escape is dropped, and the keys that came with it are kept" {
+  expect without_false_escapes("p\x1b\x1b1\x1b\x1b\x1b\x1b\x03") == "p1\x03".bytes
+  expect without_false_escapes("\x1b\x1b\x1b3") == "\x1b3".bytes
+  expect without_false_escapes("\x1b\x1b\x1b[3~") == "\x1b[3~".bytes
+}
+
+test "a paste that ends in Escapes still ends" {
+  paste = "\x1b[200~3" + "\x1b".repeat(each(0..5)) + "\x1b[201~"
+  expect without_false_escapes(paste).ends_with("\x1b[201~")
+}
+
+test "nothing but Escapes is ever dropped" (choices: List<u8>) {
+  alphabet = "\x1b\x1b\x1b[OM3~".bytes
+  bytes = choices.map(choice => alphabet[choice % alphabet.size])
+  expect without_false_escapes(bytes).replace("\x1b", "") == bytes.replace("\x1b", "")
+}
