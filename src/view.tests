@@ -679,6 +679,12 @@ test "Backspace and x rub nothing out in the workshop" {
   expect screen_after("p14p" + each("\x7f", "x")) == screen_after("p14p")
 }
 
+test "Backspace rubs out on a terminal that sends it as Ctrl-H" {
+  expect sums_on(screen_after("p14\x08"))[1..] == ["4 10 9 10 16 9 0", "Peak to valley 16"]
+  expect screen_after("p14\x08\x7f") == screen_after("p")
+  expect screen_after("p14\x08\x7f\x08") == screen_after("p")
+}
+
 // Finishing.
 
 fn largest(screen: Str, label: Str) -> Int { heights(screen, label).max() else panic("no rings") }
