@@ -685,6 +685,19 @@ test "Backspace rubs out on a terminal that sends it as Ctrl-H" {
   expect screen_after("p14\x08\x7f\x08") == screen_after("p")
 }
 
+test "both kinds of Backspace act alike, on every screen" (
+  number: MirrorNumber,
+  turns: Turns,
+  wanted: Turns,
+) {
+  for place in ["", "p", "p?", "pf", "pfy"] {
+    keys = "{keys_for(turns)}p{keys_for(wanted)}{place}"
+    expect screen_after(keys + "\x08", number) == screen_after(keys + "\x7f", number)
+    expect app_after(keys + "\x08", App(number)).penciled
+      == app_after(keys + "\x7f", App(number)).penciled
+  }
+}
+
 // Finishing.
 
 fn largest(screen: Str, label: Str) -> Int { heights(screen, label).max() else panic("no rings") }
