@@ -62,6 +62,7 @@ SPEC.md gives no numbers, so the rings, strokes, evenings and scoring are our ow
   would have left the mirror cold. It's given whenever a stroke is marked, even if its ends are
   equal.
 - With no turn free, penciling does nothing. Rubbing out never touches a played turn.
+- Backspace acts alike whether the terminal sends it as 7f or as Ctrl-H, and it's listed once.
 - On a warm mirror, the finishing dialog says "Peak to valley unknown, with 11 turns left." That's so
   even if no stroke was a gamble, and the plan's count is sure to be right.
 - A retry or a new mirror starts with nothing penciled. At the star party and in a dialog, p and

@@ -144,7 +144,12 @@ fn paper_keys(edit app: App) {
   }
 
   if ui.is_pressed(:char('c'), help: "pencil a rest") { app.pencil(none) }
-  if ui.is_pressed(:backspace, help: "rub out") { _ = app.penciled.pop() }
+
+  // Some terminals send Backspace as Ctrl-H.
+  if ui.is_pressed(:backspace, help: "rub out") or ui.is_pressed(:char('h'), mods: :ctrl) {
+    _ = app.penciled.pop()
+  }
+
   if ui.is_pressed(:char('x'), help: "rub out all") { app.penciled.clear() }
   if ui.is_pressed(:escape, help: "back") or ui.is_pressed(:char('p'), help: "back") {
     app.is_planning = false
