@@ -123,3 +123,8 @@ test "Escape counts as Alt if the next key comes within 50 ms, and by itself if 
   expect screen_after(plain("p\x1b3"), pause: 55ms) == screen_after(plain("3"))
   expect screen_after(plain("p\x1b\x1b"), pause: each(30ms, 1s)) == screen_after([])
 }
+
+test "Ctrl-C exits with 130 while q is asking" {
+  run_as_written()
+  expect screen_after(plain("1fq\x1bq")).contains("Quit this game?")
+}

@@ -725,11 +725,10 @@ test "the star party's peaks to valley are the largest figures of its two rows" 
   }
 }
 
-// Returns the rows inside the finishing dialog's border that aren't blank.
-fn dialog_on(screen: Str) -> List<Text> {
+// Returns the rows inside a dialog's border that aren't blank.
+fn dialog_on(screen: Str, title: Str = "Declare the mirror finished?") -> List<Text> {
   rows = crop(screen, dots.Area { column: 15, row: 0, columns: 50, rows: 24 })
-  top = rows.find_where(row => row.contains("Declare the mirror finished?"))
-    else panic("it isn't open")
+  top = rows.find_where(row => row.contains(title)) else panic("it isn't open")
   rows[top + 1..]
     .filter_map(row => row.strip_prefix("│")?.strip_suffix("│"))
     .map(row => Text(row.trim()))
@@ -827,4 +826,39 @@ test "asking is free, whatever keys are pressed before I back out" (
         == screen_after(setup + rest, number)
     }
   }
+}
+
+// Quitting.
+
+const quit_title = "Quit this game?"
+
+fn has_quit_after(keys: Str, take app: App, size: (Int, Int) = (80, 24)) -> Bool {
+  var session = ui.Session.new(size)
+  press(edit session, keys)
+  _ = render(edit session, edit app)
+  session.has_quit()
+}
+
+test "q asks before it loses a game, and n goes back to the plan" {
+  asking = screen_after("14cp24q")
+  expect not has_quit_after("14cp24q3x\rq", App(1))
+  expect dialog_on(asking, quit_title) == ["Nothing is saved.", "y quit  n keep playing"]
+  expect screen_after("14cp24q" + each("3", "3x", "3x\r", "3x\rq")) == asking
+
+  plan = screen_after("14cp24q3x\rqn")
+  expect plan == screen_after("14cp24")
+  expect plan.contains("9 turns left") and figures(plan, "Would leave") == "3 6 7 8 8 5 0"
+  expect has_quit_after("14cp24q3x\rqnqy", App(1))
+}
+
+test "q exits at once with nothing to lose" {
+  expect has_quit_after(each("q", "pq", "p1xq", "1fyq", "p1pfyq", "1fyrq"), App(1))
+}
+
+test "q asks in place of any dialog that's open" {
+  expect screen_after("p1q").contains(quit_title) and screen_after("1q").contains(quit_title)
+
+  keys = each("1?q", "1fq")
+  expect screen_after(keys) == screen_after("1q")
+  expect screen_after(keys + "\x1b") == screen_after("1")
 }
