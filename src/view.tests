@@ -862,3 +862,45 @@ test "q asks in place of any dialog that's open" {
   expect screen_after(keys) == screen_after("1q")
   expect screen_after(keys + "\x1b") == screen_after("1")
 }
+
+test "whatever keys are pressed, a game or a plan is only lost by y when I'm asked" (
+  number: MirrorNumber,
+  choices: List<u8>,
+) {
+  var app = App(number)
+  keys = "1234567cfyn?rpxq\r\x7f\x1b".char_list()
+  for choice in choices.first_items(30) {
+    app = app_after("{keys[choice % keys.size]}", app)
+    is_asking = frame_after("", app).text().contains(quit_title)
+    would_lose = not app.game.is_finished and app.game.turns.size + app.penciled.size > 0
+    exits = keys.filter(key => has_quit_after("{key}", app)).map(key => "{key}").join("")
+    expect exits == if is_asking { "y" } else if would_lose { "" } else { "q" }
+    expect frame_after("q", app).text().contains(quit_title) == would_lose
+
+    // A terminal that's too small couldn't show the question.
+    expect has_quit_after("q", app, (79, 24)) and not has_quit_after("y", app, (79, 24))
+  }
+}
+
+test "being asked about quitting is free, whatever keys are pressed before I back out" (
+  number: MirrorNumber,
+  turns: Turns,
+  wanted: Turns,
+  choices: List<u8>,
+) {
+  keys = "1234567cpx\x7f\x08\rfr?q".char_list()
+  fumbles = choices.first_items(20).map(choice => "{keys[choice % keys.size]}").join("")
+  on_paper = "{keys_for(turns)}p{keys_for(wanted)}1"
+  for setup in [on_paper, on_paper + "p"] {
+    before = app_after(setup, App(number))
+    for back in ["n", "\x1b"] {
+      expect not has_quit_after("q{fumbles}{back}", before)
+      after = app_after("q{fumbles}{back}", before)
+
+      // Playing on to the end shows the true shape, and the luck.
+      for rest in ["", "p", "\x1b" + "7".repeat(12)] {
+        expect frame_after(rest, after).text() == frame_after(rest, before).text()
+      }
+    }
+  }
+}
