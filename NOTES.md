@@ -33,8 +33,8 @@ SPEC.md gives no numbers, so the rings, strokes, evenings and scoring are our ow
 11. The paper knows no more than I do. Two games with the same turns, last cold test and penciled
     moves, and which were last cold at the same turn, show the same plan.
 12. The star party never contradicts what the finishing dialog told me just before I pressed y.
-13. Asking is free. If I open that dialog and back out, the mirror, its heat, my turns, my luck and my
-    plan are as they were.
+13. Asking is free. If I'm asked about finishing or quitting and back out, the mirror, its heat, my
+    turns, my luck and my plan are as they were.
 14. No key pressed with Alt changes anything, if its bytes arrive together. That includes Escape and
     Ctrl-C. README.md gives the limit for a slow link.
 
@@ -70,4 +70,7 @@ SPEC.md gives no numbers, so the rings, strokes, evenings and scoring are our ow
 - Mirrors are numbered 0 to 4294967295, and the one after the last is 0. A random one is 1 to 9999.
 - "Next mirror" is always the next number, even when that deals the same shape.
 - While the terminal is smaller than 80 by 24, the game waits, and no key plays a turn.
-- q exits with 0 and Ctrl-C with 130. A bad option gives 2, and having no terminal gives 1.
+- The quitting dialog takes the place of any that's open, and backing out doesn't bring that one back.
+  Keys other than y, n and Escape do nothing in it, including q.
+- Quitting exits with 0, and Ctrl-C with 130, even in a dialog. A bad option gives 2, and having no
+  terminal gives 1.

@@ -48,6 +48,10 @@ It needs a terminal of at least 80 by 24, with a font that has block and Braille
 | ? | Show how to play |
 | n, r | After the star party, play the next mirror or retry this one |
 | q | Quit. Nothing is saved |
+| Ctrl-C | Quit without being asked |
+
+If the game is unfinished, and has a turn played or a move penciled, q asks first. Then y quits, and n
+or Escape goes back to the workshop or the plan. While the terminal is too small, q doesn't ask.
 
 A key that's pressed with Alt does nothing. A terminal sends it as Escape and then that key, so the
 game can only tell the two apart by time, and the limit is 50 ms. If a slow link splits a key by more
@@ -159,7 +163,9 @@ screen shows the right numbers, is only tested.
 - Any key in that dialog either ends the game or leaves it just as it was, and none changes the plan.
   Which keys end it is only tested. So is that y finishes the mirror as it stands, with the peak to
   valley that you were told.
-- The score follows the formula in NOTES.md. Lowering every ring equally doesn't change it, and only a
+- Being asked about quitting is free. Neither q nor the keys of its dialog change the mirror, its heat,
+  your turns, your luck or your plan. That the dialog holds back the other keys is only tested.
+ in NOTES.md. Lowering every ring equally doesn't change it, and only a
   level mirror scores 100.
 - The final profile and score are those of the true shape, and the starting ones are those of the
   mirror that was dealt.
@@ -215,6 +221,8 @@ screen that calls the scoring function for itself.
 - What each key does, and the exit codes. That includes that opening the plan changes nothing, that
   opening the finishing dialog and backing out is free, and that a dialog holds back the
   workshop's keys.
+- That q asks just when there's something to lose and room to ask, and that of the game's keys only y
+  then quits.
 - That a key with Alt does nothing. Every ASCII key and ten longer ones are sent with Alt, as a
   terminal's bytes, on every screen and in every dialog.
 - That the roughest mirrors that a game could end with can be scored.

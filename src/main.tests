@@ -11,11 +11,12 @@ with Env = FakeEnv.new(),
   Stdout, Console = FakeStdout.new(),
   Terminal = FakeTerminal.new()
 
-test "q quits, and the terminal is put back" {
-  // If the q were lost, the program would rightly keep running.
+test "q and y quit, and the terminal is put back" {
+  // If a key were lost, the program would rightly keep running.
   run_as_written()
   Stdin.after(1s, "3")
   Stdin.after(2s, "q")
+  Stdin.after(3s, "y")
   expect main() == 0 and Terminal.mode is :normal
   expect Stdout.out.contains("WARM")
 }

@@ -20,7 +20,7 @@ const help_paragraphs = [
   "p opens the plan, where you pencil in moves for free and see what they would leave. Enter then plays them here. Peak to valley is how far the highest ring stands above the lowest. A stroke that could find the mirror warm is marked * as a gamble, and then the peak to valley has a range.",
 ]
 
-type Dialog = help | confirm_finish
+type Dialog = help | confirm_finish | confirm_quit
 
 pub type App {
   game: Game,
@@ -53,11 +53,16 @@ fn App.take_turn(edit self, turn: Stroke?) {
   if not @penciled.is_empty() { _ = @penciled.remove(0) }
 }
 
+fn App.has_work_to_lose(self) -> Bool {
+  not @game.is_finished and not (@game.turns.is_empty() and @penciled.is_empty())
+}
+
 // This runs again after every key, so the state only changes inside `if ui.is_pressed(…)`.
 pub fn show(edit app: App) {
   ui.with_size((columns, rows) => {
     if columns < min_columns or rows < min_rows {
       ui.text("Please make the terminal at least {min_columns} by {min_rows}, or press q to quit.")
+      if ui.is_pressed(:char('q')) { ui.quit() }
     } else {
       ui.row(() => {
         ui.spacer()
@@ -69,19 +74,30 @@ pub fn show(edit app: App) {
 
         ui.spacer()
       })
-    }
 
-    quit_key()
+      quit_key(edit app)
+    }
   })
 }
 
-fn quit_key() {
-  if ui.is_pressed(:char('q'), help: "quit") { ui.quit() }
+// q is just below 1 and 2, so it asks first if there's anything to lose.
+fn quit_key(edit app: App) {
+  claim if not app.game.is_finished and app.game.turns.size + app.penciled.size > 0 {
+    ui.quit never called
+  }
+
+  claim identical(app, App { ..old app, dialog: app.dialog })
+
+  if ui.is_pressed(:char('q'), help: "quit") {
+    if app.has_work_to_lose() { app.dialog = :confirm_quit } else { ui.quit() }
+  }
 }
 
 fn screen(edit app: App) {
   // Planning is free: whatever key is pressed on paper, the game is just as it was.
-  claim if (old app).is_planning and (old app).dialog is none and not (old app).game.is_finished {
+  claim if (old app).is_planning
+      and (old app).dialog != :confirm_finish
+      and not (old app).game.is_finished {
     identical(app.game, (old app).game)
   }
 
@@ -102,6 +118,7 @@ fn screen(edit app: App) {
     none => ui.key_help()
     some(:help) => help_dialog(edit app)
     some(:confirm_finish) => finish_dialog(edit app)
+    some(:confirm_quit) => quit_dialog(edit app)
   }
 }
 
@@ -165,7 +182,22 @@ fn help_dialog(edit app: App) {
   ui.dialog("help", "How to play", width: :fixed(min_columns), gap: 1, () => {
     for paragraph in help_paragraphs { ui.text(paragraph) }
     if ui.is_pressed(:escape, help: "back") or ui.is_pressed(:char('?')) { app.dialog = none }
-    quit_key()
+    quit_key(edit app)
+    ui.key_help()
+  })
+}
+
+fn quit_dialog(edit app: App) {
+  // Asking is free: the game, the plan and the screen to go back to are just as they were.
+  claim identical(app, App { ..old app, dialog: app.dialog })
+
+  ui.dialog("quit", "Quit this game?", gap: 1, () => {
+    ui.text("Nothing is saved.")
+    if ui.is_pressed(:char('y'), help: "quit") { ui.quit() }
+    if ui.is_pressed(:char('n'), help: "keep playing") or ui.is_pressed(:escape) {
+      app.dialog = none
+    }
+
     ui.key_help()
   })
 }
@@ -195,7 +227,7 @@ fn finish_dialog(edit app: App) {
       app.dialog = none
     }
 
-    quit_key()
+    quit_key(edit app)
     ui.key_help()
   })
 }
