@@ -499,6 +499,21 @@ test "the range is given whenever there's a gamble, even if its ends are equal" 
     == ["3 6 5 5 11 7 0", "Peak to valley 11, or 11 to 11 as the gambles fall"]
 }
 
+test "the range lets a stroke cut light or deep only in the ways that leave it a warm mirror" {
+  (keys, line, marked) = each(
+    ("p11c1", "Peak to valley 20, or 18 to 24 as the gambles fall", "[2, 4]"),
+    ("p11c1x64c4", "Peak to valley 8, or 8 to 8 as the gambles fall", "[2, 4]"),
+    ("p11c1x64c4x14", "Peak to valley 12, or 10 to 14 as the gambles fall", "[2]"),
+  )
+  screen = screen_after(keys)
+  expect sums_on(screen)[2] == line and "{gambles_on(screen)}" == marked
+}
+
+test "the range follows played moves as it does penciled ones" {
+  expect sums_on(screen_after("17pc4"))
+    == ["2 8 6 7 13 6 0", "2 8 6 6 9 4 0", "Peak to valley 9, or 7 to 10 as the gambles fall"]
+}
+
 test "another move uses up the turn's penciled one, and the rest are kept" {
   expect screen_after("p14c\x1b2").contains("11 turns left")
   expect sums_on(screen_after("p14c\x1b2p"))
