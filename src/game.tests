@@ -177,3 +177,34 @@ pub fn reheated(original: Game, number: MirrorNumber) -> Game {
   heat[luck.below(ring_count)] = u8(luck.between(1, 5))
   Game { ..other, mirror: mirror.with_heat(surface, heat) }
 }
+
+// Returns a game for each mirror that these moves could leave, whatever the luck.
+pub fn after_any_luck(start: Game, moves: [Stroke?]) -> List<Game> {
+  lucks = Grip.all.map(grip => luck_for(grip))
+  var games: List<Game> = [start]
+  for move in moves {
+    var next = Map<(Rings, Rings), Game>()
+    for before in games {
+      for luck in lucks {
+        var game = Game { ..before, luck }
+        game.play(move_for(move))
+        next[(game.mirror.surface, game.mirror.heat)] = game
+      }
+    }
+
+    games = next.values()
+  }
+
+  games
+}
+
+// Returns luck that gives the next stroke this grip, if the mirror is warm.
+fn luck_for(grip: Grip) -> Rng {
+  for seed in 0..100 {
+    var game = Game { ..after(1, [:polish(:short)]), luck: random.new(MirrorNumber(seed)) }
+    game.play(:polish(:short))
+    if game.grips[1] == grip { return random.new(MirrorNumber(seed)) }
+  }
+
+  panic("no luck gives that grip")
+}

@@ -102,10 +102,16 @@ fn model_shapes(start: Rings, moves: [Stroke?], cold_turn: Int, marked: [Int]) -
   shapes.map(heights => shape.above_lowest(heights))
 }
 
-test "in every evening that could be planned, just the strokes that could be warm are marked" {
+fn every_evening() -> List<List<Stroke?>> {
   keys = "1234567c".char_list()
-  for code in 0..4096 {
-    moves = typed([512, 64, 8, 1].map(place => "{keys[code / place % 8]}").join(""))
+  List.filled_by(
+    4096,
+    code => typed([512, 64, 8, 1].map(place => "{keys[code / place % 8]}").join("")),
+  )
+}
+
+test "in every evening that could be planned, just the strokes that could be warm are marked" {
+  for moves in every_evening() {
     expect work_out([], 0, [0; 7], moves).marked() == model_marks(moves, 0)
   }
 }
@@ -152,5 +158,36 @@ test "a plan that's played leaves what the paper said, whenever that was read" (
     } else {
       expect profile == sums.would_leave
     }
+  }
+}
+
+// Plays the real game on from a cold test with every luck, and expects the plan's range to be that
+// of the star parties.
+fn expect_real_ends(sums: Sums, when_cold: Game, moves: [Stroke?]) {
+  var peaks = List<Int>()
+  for played in game.after_any_luck(when_cold, moves) {
+    var ended = copy played
+    ended.play(:finish)
+    peaks.push(ended.outcome()?.profile.max() else panic("it isn't finished"))
+  }
+
+  expect peaks.min() == (sums.range?.least else sums.peak_to_valley)
+  expect peaks.max() == (sums.range?.greatest else sums.peak_to_valley)
+}
+
+test "some luck gives each end of the range, in every evening that could be planned" {
+  start = Game(1)
+  for moves in every_evening() { expect_real_ends(sums_of(start, moves), start, moves) }
+}
+
+test "some luck gives each end of the range, however much of a plan has been played" (
+  number: MirrorNumber,
+  moves: Moves,
+) {
+  var current = Game(number), when_cold = copy current
+  for used in 0..=moves.size {
+    if used > 0 { play_all(edit current, moves[used - 1..used]) }
+    if current.is_cold() { when_cold = current }
+    expect_real_ends(sums_of(current, moves[used..]), when_cold, moves[when_cold.turns.size..])
   }
 }
