@@ -37,6 +37,7 @@ SPEC.md gives no numbers, so the rings, strokes, evenings and scoring are our ow
     turns, my luck and my plan are as they were.
 14. No key pressed with Alt changes anything, if its bytes arrive together. That includes Escape and
     Ctrl-C. README.md gives the limit for a slow link.
+15. Starting from the last cold test, some luck gives each end of the plan's range.
 
 ## Other rules that a player would notice
 - The score is 40000 / (400 + U), rounded down, where U adds up the squared difference in height of
@@ -58,9 +59,9 @@ SPEC.md gives no numbers, so the rings, strokes, evenings and scoring are our ow
 - Resting a cold mirror still takes a turn.
 - The plan's gambles are worked out from the moves since the last cold test alone, and never from
   warm readings or heat marks. Strokes from before that test have no mark.
-- The plan's range lets every marked stroke cut light, steady or deep, even where the cuts before it
-  would have left the mirror cold. It's given whenever a stroke is marked, even if its ends are
-  equal.
+- The plan's range follows played moves as it does penciled ones. So it keeps a way that a warm test
+  has since ruled out, even one in which a rest that's been played would have cooled the mirror. It's
+  given whenever a stroke is marked, even if its ends are equal.
 - With no turn free, penciling does nothing. Rubbing out never touches a played turn.
 - Backspace acts alike whether the terminal sends it as 7f or as Ctrl-H, and it's listed once.
 - On a warm mirror, the finishing dialog says "Peak to valley unknown, with 11 turns left." That's so

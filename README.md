@@ -117,7 +117,8 @@ highest ring would stand above the lowest. A perfect mirror's is 0.
 Penciled moves are in parentheses. A stroke that's penciled, or played since the last cold test, is
 marked * as a gamble if the mirror could be warm at its turn. One rest isn't always enough, since a
 deep cut can outlast it. If any stroke is marked, the peak to valley also has its least and greatest
-value, over every way that the marked strokes could cut.
+value, over every way that the moves since the last cold test could go. Along each way, a stroke may
+cut light or deep only if the mirror is warm for it.
 
 Back in the workshop, tonight's notes show this evening's penciled moves, and Enter plays the next.
 Whatever you play uses up that turn's penciled move, and the others stay at their hours.
@@ -177,9 +178,9 @@ screen shows the right numbers, is only tested.
   true peak to valley is within the plan's range. If no stroke was marked, the true shape is "Would
   leave".
 - "By my count", "Would leave" and the peak to valley are worked out as "Planning on paper" says.
-- There's a range just when a stroke is marked. Its ends are the least and the greatest if every
-  marked stroke may cut light, steady or deep. Real play can't always reach them, since a marked stroke
-  may turn out to find the mirror cold.
+- There's a range just when a stroke is marked. Starting from the last cold test, some way that the
+  moves could go gives each end, and none goes beyond them. Along each way, a stroke cuts light or deep
+  only if the mirror is warm for it. Your own mirror's luck needn't give either end.
 - Penciling adds a move after the others, if a turn is free. Playing a turn uses up the first
   penciled move, and keeps the rest in order.
 
@@ -214,6 +215,8 @@ screen that calls the scoring function for itself.
   That the star party's peaks to valley are the largest figures of its two rows.
 - That a stroke is marked only if the mirror really could be warm. Every evening that could be planned
   is compared with a model that tries all the ways that its strokes could cut.
+- That the game itself, with some luck, reaches each end of the range. Every first evening of mirror 1,
+  and generated plans, are played on from the last cold test with every luck.
 - That the words promise no more than is proved about which way a warm test errs. The screens of
   generated games, and the guide above, may say "high" or "low" only in a few listed phrases.
 - That all of the help shows at 80 by 24, and that the sample screens above are the game's.

@@ -85,106 +85,99 @@ pub fn among(moves: [Stroke?], cold_turn: Size) -> List<Stroke?> {
 
 pub data Range { least: Int, greatest: Int }
 
-// How much more glass the gambles take off a ring than is listed, with these grips.
-pub spec fn overcut(gambles: [Stroke?], grips: [Grip], ring: Int) -> Int {
-  claim if every marked in gambles { marked is none } { result == 0 }
+// Whether this turn's move, made with this grip, leaves a mirror with the shape and heat of
+// `after`. A stroke may cut light or deep only if the mirror is warm for it.
+pub spec fn is_turn(before: Mirror, move: Stroke?, turn: Int, grip: Grip, after: Mirror) -> Bool {
+  is_fair = grip is :steady or (move is not none and not before.is_cold())
+  cut = if move is some(chosen) { chosen.cut(grip) } else { [0; ring_count] }
+  has_shape = every ring in 0..ring_count {
+    after.surface[ring] - after.surface[0]
+      == before.surface[ring] - cut[ring] - (before.surface[0] - cut[0])
+  }
 
-  if gambles.is_empty() or grips.is_empty() or not 0 <= ring < ring_count { return 0 }
-  earlier = overcut(gambles[..gambles.size - 1], grips[..grips.size - 1], ring)
-  last = gambles[gambles.size - 1] else return earlier
-  earlier + last.cut(grips[grips.size - 1])[ring] - last.wear[ring]
+  has_heat = if turn % 4 == 3 {
+    after.is_cold()
+  } else if move is none {
+    every ring in 0..ring_count { after.heat[ring] == before.heat[ring] / 6 }
+  } else {
+    game.builds_up(before.heat, stroke.heat_from(cut), after.heat)
+  }
+
+  is_fair and has_shape and has_heat
 }
 
-// The peak to valley, if the gambles have these grips.
-pub spec fn spread_with(heights: Rings, gambles: [Stroke?], grips: [Grip]) -> Int {
-  shape.spread(range_list(0, ring_count).map(ring => heights[ring] - overcut(gambles, grips, ring)))
-}
-
-spec fn can_fall_to(heights: Rings, gambles: [Stroke?], spread: Int) -> Bool {
-  any grips: List<Grip> {
-    grips.size == gambles.size and spread_with(heights, gambles, grips) == spread
+// Whether the moves from this turn on can go some way that leaves this peak to valley.
+pub spec fn can_leave(glass: Mirror, moves: [Stroke?], turn: Int, spread: Int) -> Bool {
+  if not 0 <= turn < moves.size { return shape.spread(glass.surface) == spread }
+  any grip: Grip {
+    any next: Mirror {
+      is_turn(glass, moves[turn], turn, grip, next) and can_leave(next, moves, turn + 1, spread)
+    }
   }
 }
 
-// Whether the peak to valley is within this range however the gambles fall, and can reach each end.
-pub spec fn is_range_of(found: Range, heights: Rings, gambles: [Stroke?]) -> Bool {
-  can_fall_to(heights, gambles, found.least)
-    and can_fall_to(heights, gambles, found.greatest)
-    and every grips: List<Grip> {
-      if grips.size == gambles.size {
-        found.least <= spread_with(heights, gambles, grips) <= found.greatest
-      }
+// Whether some way gives each end of this range, and no way goes beyond them.
+pub spec fn is_range_of(found: Range, glass: Mirror, moves: [Stroke?], turn: Int) -> Bool {
+  can_leave(glass, moves, turn, found.least)
+    and can_leave(glass, moves, turn, found.greatest)
+    and every spread: Int {
+      if can_leave(glass, moves, turn, spread) { found.least <= spread <= found.greatest }
     }
 }
 
-// The range of the peak to valley, over every way that the gambles could cut. `heights` is what
-// they'd leave if they all cut steadily. There are nine at most, which can fall in 19,683 ways.
-pub fn range(heights: Rings, gambles: [Stroke?]) -> Range {
-  claim if gambles.size <= 12 { is_range_of(result, heights, gambles) }
+// The range of the peak to valley, over every way that the moves could go. `glass` is the mirror
+// after `turn` of them. There are nine gambles at most, which can fall in 19,683 ways.
+pub fn range(glass: Mirror, moves: [Stroke?], turn: Size) -> Range {
+  claim is_range_of(result, glass, moves, turn)
 
-  if gambles.is_empty() {
-    spread = shape.peak_to_valley(heights)
+  if turn >= moves.size {
+    spread = shape.peak_to_valley(glass.surface)
     return Range { least: spread, greatest: spread }
   }
 
-  earlier = gambles[..gambles.size - 1]
-  steady = range(heights, earlier)
-  proof settles_last(heights, gambles, :steady, heights, steady)
-  if gambles[gambles.size - 1] is none {
-    proof settles_last(heights, gambles, :skates, heights, steady)
-    proof settles_last(heights, gambles, :grabs, heights, steady)
-  }
+  steady = range_with(glass, moves, turn, :steady)
+  if moves[turn] is none or glass.is_cold() { return steady }
 
-  last = gambles[gambles.size - 1] else return steady
-  light = range(recut(heights, last, :skates), earlier)
-  deep = range(recut(heights, last, :grabs), earlier)
-  proof settles_last(heights, gambles, :skates, recut(heights, last, :skates), light)
-  proof settles_last(heights, gambles, :grabs, recut(heights, last, :grabs), deep)
+  light = range_with(glass, moves, turn, :skates)
+  deep = range_with(glass, moves, turn, :grabs)
   Range {
     least: min(steady.least, min(light.least, deep.least)),
     greatest: max(steady.greatest, max(light.greatest, deep.greatest)),
   }
 }
 
-// With the last turn's grip settled, the earlier turns can fall in the same ways from `settled`.
-proof fn settles_last(
-  heights: Rings,
-  gambles: [Stroke?],
-  grip: Grip,
-  settled: Rings,
-  found: Range,
-) {
-  require gambles.size > 0
-  require every ring in 0..ring_count {
-    settled[ring] == heights[ring] - overcut([gambles[gambles.size - 1]], [grip], ring)
-  }
+// The same, over just the ways in which this turn has this grip.
+fn range_with(glass: Mirror, moves: [Stroke?], turn: Size, grip: Grip) -> Range {
+  proved require turn < moves.size
+  proved require grip is :steady or (moves[turn] is not none and not glass.is_cold())
 
-  claim every grips: List<Grip> {
-    if grips.size == gambles.size and grips[grips.size - 1] == grip {
-      spread_with(heights, gambles, grips)
-        == spread_with(settled, gambles[..gambles.size - 1], grips[..grips.size - 1])
+  claim can_leave(glass, moves, turn, result.least)
+  claim can_leave(glass, moves, turn, result.greatest)
+  claim every after: Mirror {
+    every spread: Int {
+      if is_turn(glass, moves[turn], turn, grip, after)
+          and can_leave(after, moves, turn + 1, spread) {
+        result.least <= spread <= result.greatest
+      }
     }
   }
 
-  claim if gambles.size <= 12 and can_fall_to(settled, gambles[..gambles.size - 1], found.least) {
-    can_fall_to(heights, gambles, found.least)
-  }
+  var next = glass
+  if moves[turn] is some(chosen) { _ = next.polish(chosen, grip) } else { next.rest() }
+  if (turn + 1) % turns_per_evening == 0 { next.rest_overnight() }
 
-  claim if gambles.size <= 12
-      and can_fall_to(settled, gambles[..gambles.size - 1], found.greatest) {
-    can_fall_to(heights, gambles, found.greatest)
-  }
-
-  prove every grips: List<Grip> {
-    if grips.size == gambles.size - 1 {
-      spread_with(heights, gambles, grips + [grip])
-        == spread_with(settled, gambles[..gambles.size - 1], grips)
-    }
-  }
+  prove is_turn(glass, moves[turn], turn, grip, next)
+  proof ignores_depth(next, moves, turn + 1)
+  range(next, moves, turn + 1)
 }
 
-// Puts back a stroke's listed wear, and takes off what it cuts with this grip.
-fn recut(heights: Rings, chosen: Stroke, grip: Grip) -> Rings {
-  cut = chosen.cut(grip)
-  shape.by_ring(ring => heights[ring] + chosen.wear[ring] - cut[ring])
+// What a mirror can come to depends on its shape and heat, and not on how much glass has gone.
+pub proof fn ignores_depth(glass: Mirror, moves: [Stroke?], turn: Int) {
+  claim every other: Mirror {
+    every spread: Int {
+      if shape.is_same_shape(other.surface, glass.surface) and other.heat == glass.heat {
+        if can_leave(other, moves, turn, spread) { can_leave(glass, moves, turn, spread) }
+      }
+    }
+  }
 }

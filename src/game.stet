@@ -130,7 +130,7 @@ pub fn Game.warmth(self) -> [Warmth; ring_count] {
 
 // Whether `after` is `before` with `warming` added. If that would swell every ring equally, the
 // edge swells by a unit less.
-spec fn builds_up(before: Rings, warming: Rings, after: Rings) -> Bool {
+pub spec fn builds_up(before: Rings, warming: Rings, after: Rings) -> Bool {
   is_even = every ring in 0..ring_count { before[ring] + warming[ring] == before[0] + warming[0] }
   every ring in 0..ring_count {
     lost = if is_even and ring == ring_count - 1 { 1 } else { 0 }

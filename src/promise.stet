@@ -28,9 +28,8 @@ pub fn keeps_its_word(
 
   moves = played + penciled
   var current = Game(number), when_read = copy current
-  spec var grips: [Grip] = []
   for turn, move in moves {
-    invariant current.turns == moves[..turn] and grips.size == turn
+    invariant current.turns == moves[..turn]
     invariant turn == 12 or not current.is_finished
     invariant when_read.turns == moves[..min(turn, played.size)]
     invariant is_accounted_for(
@@ -38,26 +37,37 @@ pub fn keeps_its_word(
       moves,
       when_read.last_cold_turn,
       when_read.last_cold_readings,
-      grips,
+      turn,
+    )
+    invariant is_foreseen(
+      game.true_mirror(current),
+      moves,
+      when_read.last_cold_turn,
+      when_read.last_cold_readings,
+      turn,
     )
     invariant if turn <= played.size { identical(when_read, current) }
 
     spec before = game.true_mirror(current)
     current.play(game.move_for(move))
-    spec grip = game.latest_grip(current)
+    spec grip = if move is none or before.is_cold() {
+      Grip.steady
+    } else {
+      game.latest_grip(current)
+    }
+
     proof follows_turn(
       before,
       game.true_mirror(current),
       moves,
       when_read.last_cold_turn,
       when_read.last_cold_readings,
-      grips,
+      turn,
       grip,
     )
-    spec grips = grips + [grip]
     if turn < played.size { when_read = current }
     if turn < played.size and current.is_cold() {
-      proof starts_afresh(game.true_mirror(current), moves, current.last_cold_readings, grips)
+      proof starts_afresh(game.true_mirror(current), moves, current.last_cold_readings, turn + 1)
     }
   }
 
@@ -68,49 +78,55 @@ pub fn keeps_its_word(
     moves,
     when_read.last_cold_turn,
     when_read.last_cold_readings,
-    grips,
     worked,
   )
   proof_only(bears_out(game.true_mirror(current).surface, worked))
 }
 
-// A ring's height by the paper's sums, once a turn has been played for each of `grips`.
-spec fn reckoned(
-  moves: [Stroke?],
-  cold_turn: Int,
-  cold_readings: Rings,
-  grips: [Grip],
-  ring: Int,
-) -> Int {
-  if not 0 <= cold_turn <= grips.size <= moves.size { return 0 }
-  (cold_readings.get(ring) else 0)
-    - sums.listed(moves[cold_turn..grips.size], ring)
-    - gamble.overcut(gamble.marked(moves, cold_turn)[..grips.size], grips, ring)
-}
-
-// Whether the paper allows for the mirror's heat, and its sums give the true shape.
+// Whether the paper allows for this mirror, once `turn` of the moves have been played.
 spec fn is_accounted_for(
   glass: Mirror,
   moves: [Stroke?],
   cold_turn: Int,
   cold_readings: Rings,
-  grips: [Grip],
+  turn: Int,
 ) -> Bool {
-  0 <= cold_turn <= grips.size <= moves.size
-    and gamble.is_within_limits(glass.heat, gamble.since_cold(moves, cold_turn, grips.size))
-    and every ring in 0..ring_count {
-      glass.surface[ring] - glass.surface[0]
-        == reckoned(moves, cold_turn, cold_readings, grips, ring)
-          - reckoned(moves, cold_turn, cold_readings, grips, 0)
-    }
+  if not 0 <= cold_turn <= turn <= moves.size { return false }
+
+  is_sure = every marked in gamble.marked(moves, cold_turn)[..turn] { marked is none }
+  is_as_listed = every ring in 0..ring_count {
+    glass.surface[ring] + sums.listed(moves[cold_turn..turn], ring) - cold_readings[ring]
+      == glass.surface[0] + sums.listed(moves[cold_turn..turn], 0) - cold_readings[0]
+  }
+
+  gamble.is_within_limits(glass.heat, gamble.since_cold(moves, cold_turn, turn))
+    and if is_sure { is_as_listed }
 }
 
-proof fn starts_afresh(glass: Mirror, moves: [Stroke?], readings: Rings, grips: [Grip]) {
-  require grips.size <= moves.size
+// Whether the last cold test could lead to each peak to valley that this mirror still can.
+spec fn is_foreseen(
+  glass: Mirror,
+  moves: [Stroke?],
+  cold_turn: Int,
+  cold_readings: Rings,
+  turn: Int,
+) -> Bool {
+  every spread: Int {
+    if gamble.can_leave(glass, moves, turn, spread) {
+      gamble.can_leave(Mirror(cold_readings), moves, cold_turn, spread)
+    }
+  }
+}
+
+proof fn starts_afresh(glass: Mirror, moves: [Stroke?], readings: Rings, turn: Int) {
+  require 0 <= turn <= moves.size
     and glass.is_cold()
     and shape.is_same_shape(readings, glass.surface)
 
-  claim is_accounted_for(glass, moves, grips.size, readings, grips)
+  claim is_accounted_for(glass, moves, turn, readings, turn)
+  claim is_foreseen(glass, moves, turn, readings, turn)
+
+  gamble.ignores_depth(Mirror(readings), moves, turn)
 }
 
 proof fn follows_turn(
@@ -119,35 +135,25 @@ proof fn follows_turn(
   moves: [Stroke?],
   cold_turn: Int,
   cold_readings: Rings,
-  grips: [Grip],
+  turn: Int,
   grip: Grip,
 ) {
-  require is_accounted_for(before, moves, cold_turn, cold_readings, grips)
-    and grips.size < moves.size
-  require every ring in 0..ring_count {
-    if moves[grips.size] is some(chosen) {
-      after.surface[ring] == before.surface[ring] - chosen.cut(grip)[ring]
-        and after.heat[ring] <= before.heat[ring] + stroke.heat_from(chosen.cut(grip))[ring]
-        and if before.is_cold() { chosen.cut(grip)[ring] == chosen.wear[ring] }
-    } else {
-      after.surface[ring] == before.surface[ring] and after.heat[ring] <= before.heat[ring] / 6
-    }
-  }
+  require is_accounted_for(before, moves, cold_turn, cold_readings, turn) and turn < moves.size
+  require is_foreseen(before, moves, cold_turn, cold_readings, turn)
+  require gamble.is_turn(before, moves[turn], turn, grip, after)
 
-  require if grips.size % 4 == 3 { after.is_cold() }
+  claim is_accounted_for(after, moves, cold_turn, cold_readings, turn + 1)
+  claim is_foreseen(after, moves, cold_turn, cold_readings, turn + 1)
 
-  claim is_accounted_for(after, moves, cold_turn, cold_readings, grips + [grip])
-
-  spec turn = grips.size
   spec tonight = gamble.since_cold(moves, cold_turn, turn)
   prove tonight.size <= 3
   prove gamble.since_cold(moves, cold_turn, turn + 1)
     == if turn % 4 == 3 { [] } else { tonight + [moves[turn]] }
   prove gamble.is_within_limits(after.heat, gamble.since_cold(moves, cold_turn, turn + 1))
+  prove if gamble.marked(moves, cold_turn)[turn] is none { grip is :steady }
   prove every ring in 0..ring_count {
-    reckoned(moves, cold_turn, cold_readings, grips + [grip], ring)
-        - reckoned(moves, cold_turn, cold_readings, grips, ring)
-      == after.surface[ring] - before.surface[ring]
+    sums.listed(moves[cold_turn..turn + 1], ring)
+      == sums.listed(moves[cold_turn..turn], ring) + sums.listed([moves[turn]], ring)
   }
 }
 
@@ -156,20 +162,20 @@ proof fn ends_as_said(
   moves: [Stroke?],
   cold_turn: Int,
   cold_readings: Rings,
-  grips: [Grip],
   worked: Sums,
 ) {
-  require is_accounted_for(glass, moves, cold_turn, cold_readings, grips)
-    and grips.size == moves.size <= 12
+  require is_accounted_for(glass, moves, cold_turn, cold_readings, moves.size)
+  require is_foreseen(glass, moves, cold_turn, cold_readings, moves.size)
+  require shape.spread(glass.surface) <= Int.max_value()
   require sums.is_less_wear(worked.would_leave, cold_readings, moves[cold_turn..])
   require worked.gambles == gamble.marked(moves, cold_turn)
   require if worked.range is some(range) {
-    gamble.is_range_of(range, worked.would_leave, worked.gambles)
+    gamble.is_range_of(range, Mirror(cold_readings), moves, cold_turn)
   } else {
     every marked in worked.gambles { marked is none }
   }
 
   claim bears_out(glass.surface, worked)
 
-  prove shape.spread(glass.surface) == gamble.spread_with(worked.would_leave, worked.gambles, grips)
+  prove gamble.can_leave(glass, moves, moves.size, shape.spread(glass.surface))
 }

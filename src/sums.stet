@@ -1,6 +1,7 @@
 // The sums that the plan does for the player. They're worked out from what the player has been
 // shown, and never from the mirror, so they give nothing away.
 import ./gamble
+import ./mirror { Mirror }
 import ./shape { Rings, ring_count }
 import ./stroke { Stroke }
 
@@ -32,15 +33,20 @@ pub fn work_out(
   claim result.peak_to_valley == shape.spread(result.would_leave)
   claim result.gambles == gamble.marked(moves, cold_turn)
   claim (result.range is none) == every marked in result.gambles { marked is none }
-  claim if result.range is some(range) and moves.size <= 12 {
-    gamble.is_range_of(range, result.would_leave, result.gambles)
+  claim if result.range is some(range) {
+    gamble.is_range_of(range, Mirror(cold_readings), moves, cold_turn)
   }
 
   count = less_wear(cold_readings, turns[cold_turn..])
   would_leave = less_wear(count, penciled)
   gambles = gamble.among(turns + penciled, cold_turn)
   is_sure = gambles.all(marked => marked is none)
-  range = if is_sure { none } else { gamble.range(would_leave, gambles) }
+  range = if is_sure {
+    none
+  } else {
+    gamble.range(Mirror(cold_readings), turns + penciled, cold_turn)
+  }
+
   Sums { count, would_leave, peak_to_valley: shape.peak_to_valley(would_leave), gambles, range }
 }
 

@@ -88,18 +88,34 @@ fn polished(take glass: Mirror, chosen: Stroke, grip: Grip) -> Mirror {
   glass
 }
 
-// Returns each shape that the moves could leave, counting from its lowest ring.
-fn model_shapes(start: Rings, moves: [Stroke?], cold_turn: Int, marked: [Int]) -> List<Rings> {
-  var shapes: List<Rings> = [start]
-  for turn in cold_turn..moves.size {
-    chosen = moves[turn] else continue
-    grips = Grip.all.filter(grip => grip is :steady or marked.has(turn + 1))
-    shapes = shapes.flat_map(
-      heights => grips.map(grip => shape.by_ring(ring => heights[ring] - chosen.cut(grip)[ring]))
-    )
+// Returns the shape that the moves would leave if they all cut steadily.
+fn model_as_listed(start: Rings, moves: [Stroke?]) -> Rings {
+  var heights = start
+  for move in moves {
+    chosen = move else continue
+    heights = shape.by_ring(ring => heights[ring] - chosen.cut(:steady)[ring])
   }
 
-  shapes.map(heights => shape.above_lowest(heights))
+  shape.above_lowest(heights)
+}
+
+// Returns the peak to valley of each way that the moves could go.
+fn model_peaks(start: Rings, moves: [Stroke?], cold_turn: Int) -> List<Int> {
+  var ways: List<Mirror> = [Mirror(start)]
+  for turn in cold_turn..moves.size {
+    if moves[turn] is some(chosen) {
+      ways = ways.flat_map(way => {
+        grips = Grip.all.filter(grip => grip is :steady or not way.is_cold())
+        grips.map(grip => polished(way, chosen, grip))
+      })
+    } else {
+      for edit way in ways { way.rest() }
+    }
+
+    if turn % 4 == 3 { ways = ways.map(way => Mirror(way.surface)) }
+  }
+
+  ways.filter_map(way => shape.above_lowest(way.surface).max())
 }
 
 fn every_evening() -> List<List<Stroke?>> {
@@ -128,12 +144,12 @@ test "the sums agree with the model, however much of a plan has been played" (
     if current.is_cold() { (cold_turn, cold_readings) = (used, current.readings()) }
 
     sums = sums_of(current, moves[used..])
-    expect [sums.count] == model_shapes(cold_readings, moves[..used], cold_turn, [])
-    expect [sums.would_leave] == model_shapes(cold_readings, moves, cold_turn, [])
+    expect sums.count == model_as_listed(cold_readings, moves[cold_turn..used])
+    expect sums.would_leave == model_as_listed(cold_readings, moves[cold_turn..])
     expect sums.peak_to_valley == sums.would_leave.max()
 
     marked = model_marks(moves, cold_turn)
-    peaks = model_shapes(cold_readings, moves, cold_turn, marked).filter_map(left => left.max())
+    peaks = model_peaks(cold_readings, moves, cold_turn)
     expect sums.marked() == marked
     expect sums.range?.least == if marked.is_empty() { none } else { peaks.min() }
     expect sums.range?.greatest == if marked.is_empty() { none } else { peaks.max() }
