@@ -1,13 +1,5 @@
 # Notes
 
-## Open questions
-- Should the finishing dialog give a peak to valley while the mirror is warm? The ticket asks for the
-  true figure, and makes no exception. But rule 6 hides the true shape of a warm mirror, and asking
-  is free, so f and then n would tell how a gamble went without spending a turn on cooling. The
-  ticket doesn't name rule 6, so the rule stands, and the figure is "unknown" until the mirror is
-  cold. The warm test's figure won't do in its place, since it would break rule 12. The plan's range
-  would keep rule 12, but it would need a second exception to rule 6.
-
 SPEC.md gives no numbers, so the rings, strokes, evenings and scoring are our own.
 
 ## Rules that must always hold
@@ -45,8 +37,8 @@ SPEC.md gives no numbers, so the rings, strokes, evenings and scoring are our ow
 - A score of 100 needn't be within reach on every mirror. No mirror is passed over for that, and a
   retry has the same luck.
 - If any ring is warm, a stroke is equally likely to cut light, steady or deep, and that holds for
-  all of its rings. The half that's added or taken away is rounded down. You only learn how the
-  strokes went at the end.
+  all of its rings. The half that's added or taken away is rounded down. No screen names how the
+  strokes cut until the end, though a player may work it out.
 - Half of a stroke's heat stays in the ring that was cut and a quarter goes to each side, rounded up.
   Heat builds up while you polish, and a rest leaves a sixth of it, rounded down. If a stroke would
   leave every ring equally swollen, the edge swells by a unit less, so that the test still misleads.
@@ -64,8 +56,9 @@ SPEC.md gives no numbers, so the rings, strokes, evenings and scoring are our ow
   given whenever a stroke is marked, even if its ends are equal.
 - With no turn free, penciling does nothing. Rubbing out never touches a played turn.
 - Backspace acts alike whether the terminal sends it as 7f or as Ctrl-H, and it's listed once.
-- On a warm mirror, the finishing dialog says "Peak to valley unknown, with 11 turns left." That's so
-  even if no stroke was a gamble, and the plan's count is sure to be right.
+- On a warm mirror, the finishing dialog says "Peak to valley unknown, with 11 turns left." Only a
+  cold test reads true, so that holds even if no stroke was a gamble, and the plan's count is sure to
+  be right.
 - A retry or a new mirror starts with nothing penciled. At the star party and in a dialog, p and
   Enter do nothing.
 - Mirrors are numbered 0 to 4294967295, and the one after the last is 0. A random one is 1 to 9999.

@@ -243,8 +243,8 @@ fn settling_for(current: Game, penciled: [Stroke?]) -> Text {
   lines
 }
 
-// A warm mirror has no figure to give. Its test's could be contradicted by the star party, and its
-// true one would tell how a gamble went, without a turn spent on cooling.
+// A warm mirror has no figure to give, since only a cold test reads true. Its test's could be
+// contradicted by the star party, and its true one is more than a test would show.
 fn known_peak_to_valley(current: Game) -> Int? {
   claim (result is not none) == current.is_cold()
   claim if result is some(units) { units == shape.spread(game.true_mirror(current).surface) }

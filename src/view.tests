@@ -788,6 +788,7 @@ test "a plan is kept if I back out, and isn't played if I finish" {
 test "the dialog gives no figure for a warm mirror, whose test would be wrong" {
   expect largest(screen_after("14"), "Reading") == 14
   expect largest(screen_after("14fy"), "True height") == 12
+  expect screen_after("14f").contains("Peak to valley unknown, with 10 turns left.")
   expect dialog_on(screen_after("14pc3\x1bf")) == [
     "It's still warm, so it isn't quite the shape",
     "that the test shows.",
