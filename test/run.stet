@@ -34,7 +34,13 @@ fn main() {
   terminal.add("pf".bytes)
   wait_for(terminal, edit screen, ", with 12 turns left.")
   wait_for(terminal, edit screen, "12 penciled moves won't be played.")
-  terminal.add("npx3p".bytes)
+
+  // This has a slip onto q, then Alt-Escape and Alt-5, and a Backspace that's sent as Ctrl-H.
+  terminal.add("q".bytes)
+  wait_for(terminal, edit screen, "Quit this game?")
+  terminal.add("npx\x1b\x1b\x1b54\x083".bytes)
+  wait_for(terminal, edit screen, "7 pm (Wide circles)")
+  terminal.add("p".bytes)
   wait_for(terminal, edit screen, "play as penciled")
   terminal.add("\r".bytes)
   wait_for(terminal, edit screen, "WARM TEST")
