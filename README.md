@@ -53,12 +53,12 @@ It needs a terminal of at least 80 by 24, with a font that has block and Braille
 If the game is unfinished, and has a turn played or a move penciled, q asks first. Then y quits, and n
 or Escape goes back to the workshop or the plan. While the terminal is too small, q doesn't ask.
 
-A key that's pressed with Alt does nothing. A terminal sends it as Escape and then that key, so the
-game can only tell the two apart by time, and the limit is 50 ms. If a slow link splits a key by more
-than that, one with Alt, or one such as Delete, can look like Escape and then others. That can close
-the plan or a dialog, and play a turn. Alt with Escape, or with a key such as Delete, has to arrive
-in one piece. And a key that follows Escape within 50 ms may be taken for one with Alt, so that neither
-does anything.
+A key that's pressed with Alt does nothing, so long as its bytes arrive together. A terminal sends it
+as Escape and then that key, and keys such as Delete begin with Escape too. So after an Escape, the
+game waits 50 ms for more. If a slow link splits a key by longer than that, it can look like Escape
+and then others, which can close the plan or a dialog, and play a turn. For Alt with Escape, or with a
+key such as Delete, any split can do that. And a key that follows Escape within 50 ms may be taken for
+one with Alt, so that neither does anything.
 
 ## Playing
 The chart shows how far each of seven rings stands above the ideal curve, counting from the lowest.
