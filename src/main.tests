@@ -112,7 +112,7 @@ const long_keys: List<Text> = [
 
 test "no key with Alt changes any screen, or ends the program" {
   run_as_written()
-  before = plain(each("", "1p4p", "1p42", "1?", "1f", "1fy"))
+  before = plain(each("", "1p4p", "1p42", "1?", "1f", "1fy", "1q", "p1q"))
   screen = screen_after(before)
   keys = List.filled_by(128, byte => "{Char(u8(byte))}") + long_keys
   expect keys.filter(key => screen_after(before + ["\x1b{key}"]) != screen) == []
