@@ -210,9 +210,22 @@ test "a screen of any size can be drawn" (columns: u8, rows: u8) {
   expect render(edit session, edit app).contains("How to play") == (columns >= 80 and rows >= 24)
 }
 
+test "a larger terminal has the same screen in its middle, and nothing else" {
+  var app = App(1), session = ui.Session.new((100, 30)), expected = Frame.new((100, 30))
+  press(edit session, "14")
+  expected.put_frame(10, 3, frame_after("14", App(1)))
+  expect render(edit session, edit app) == expected.text()
+}
+
 test "the star party tells how the warm strokes went" {
   screen = screen_after("7".repeat(12))
   expect screen.contains("12 strokes: 4 cut deep, 2 cut light") and screen.contains("the smudge")
+}
+
+test "the strokes are counted, even if there's one or none" {
+  expect screen_after("fy").contains(" 0 strokes: 0 cut deep, 0 cut light")
+  expect screen_after("3fy").contains(" 1 stroke: 0 cut deep, 0 cut light")
+  expect screen_after("14c2432c47fy").contains(" 8 strokes: 3 cut deep, 0 cut light")
 }
 
 // The tests below read the figures off a screen, and expect its pictures to be of those figures.
@@ -398,6 +411,24 @@ test "the star party's pictures and scores are those of its two rows of figures"
 test "the verdict is on the final score, and not the first" {
   screen = screen_after("14c24c3c24c7")
   expect screen.contains("A perfect curve") and screen.contains("It began at 28.")
+}
+
+test "the verdict follows the score, and changes between 44 and 45" {
+  (keys, score, words) = each(
+    ("3c4c7fy", 44, "There's always next year."),
+    ("7c7fy", 45, "Saturn has ears, as it did for"),
+    ("2c4c4c6fy", 70, "A little soft, but a child says"),
+    ("14c2432c47fy", 85, "There's the Cassini Division!"),
+    ("14c24c3c247fy", 98, "Razor sharp. The line for your"),
+  )
+  party = screen_after(keys)
+  expect party.contains("Score {score} of 100") and party.contains(words)
+}
+
+test "the true heights are what the strokes left" {
+  expect figures(screen_after("3c4c7fy"), "True height") == "6 10 4 2 8 4 0"
+  expect figures(screen_after("7c7fy"), "True height") == "4 8 3 4 10 3 0"
+  expect figures(screen_after("14c24c3c247fy"), "True height") == "0 0 0 0 0 0 1"
 }
 
 // The true profile stays hidden. Numbers of one length leave the heading's layout the same.
@@ -659,6 +690,17 @@ test "tonight's notes keep the penciled moves at their hours, after another is p
   ]
 }
 
+test "tonight's notes leave out tomorrow's penciled move until tomorrow" {
+  tonight = screen_after("cccp12p")
+  expect tonight.contains("> 10 pm (Center rub)") and not tonight.contains("(Tight circles)")
+
+  tomorrow = screen_after("cccp12p\r")
+  expect tomorrow.contains("Evening 2 of 3, 8 turns left") and tomorrow.contains("COLD TEST")
+  expect figures(tomorrow, "Reading") == "4 10 9 10 16 9 0"
+  expect tomorrow.contains(">  7 pm (Tight circles)")
+  expect advice_on(tomorrow) == "It cooled overnight. Just one more session..."
+}
+
 test "the keys offer Enter just while it has a move to play" {
   expect screen_after("p1p").lines()[23].trim()
     == "c let it cool  p plan  enter play as penciled  f finish  ? how to play  q quit"
@@ -877,6 +919,22 @@ test "q asks in place of any dialog that's open" {
   keys = each("1?q", "1fq")
   expect screen_after(keys) == screen_after("1q")
   expect screen_after(keys + "\x1b") == screen_after("1")
+}
+
+test "the question waits unanswered while the terminal is too small" {
+  var app = App(1), session = ui.Session.new((80, 24))
+  press(edit session, "14q")
+  _ = render(edit session, edit app)
+  session.resize((60, 20))
+  for key in ["", "y", "n", "\x1b"] {
+    press(edit session, key)
+    expect render(edit session, edit app).contains("at least 80 by 24") and not session.has_quit()
+  }
+
+  session.resize((80, 24))
+  expect render(edit session, edit app).contains(quit_title)
+  press(edit session, "n")
+  expect render(edit session, edit app) == screen_after("14")
 }
 
 test "whatever keys are pressed, a game or a plan is only lost by y when I'm asked" (
