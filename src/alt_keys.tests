@@ -1,3 +1,5 @@
+import ./player
+
 test "Alt-Escape is dropped, and the keys that came with it are kept" {
   expect without_false_escapes("p\x1b\x1b1\x1b\x1b\x1b\x1b\x03") == "p1\x03".bytes
   expect without_false_escapes("\x1b\x1b\x1b3") == "\x1b3".bytes
@@ -10,7 +12,6 @@ test "a paste that ends in Escapes still ends" {
 }
 
 test "nothing but Escapes is ever dropped" (choices: List<u8>) {
-  alphabet = "\x1b\x1b\x1b[OM3~".bytes
-  bytes = choices.map(choice => alphabet[choice % alphabet.size])
+  bytes = player.pick_keys("\x1b\x1b\x1b[OM3~", choices).into_bytes()
   expect without_false_escapes(bytes).replace("\x1b", "") == bytes.replace("\x1b", "")
 }

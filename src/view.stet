@@ -23,9 +23,9 @@ const help_paragraphs = [
 type Dialog = help | confirm_finish | confirm_quit
 
 pub type App {
-  game: Game,
+  pub readonly game: Game,
   // The moves for this turn and those after it, with no gaps. None is a rest.
-  penciled: List<Stroke?> = [],
+  pub readonly penciled: List<Stroke?> = [],
   is_planning: Bool = false,
   dialog: Dialog? = none,
 }

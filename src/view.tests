@@ -1,31 +1,14 @@
-// A Session runs the view with no terminal.
 import extra/tui { Frame }
 import ./dots
 import ./notebook
+import ./player { FourDigits, Turns, appearance, keys_for, pick_keys, run, screen_after }
 import ./ronchi
 import ./saturn
 import ./shape { Rings, Score, ring_count }
 import ./sums
 
-fn render(edit session: ui.Session, edit app: App) -> Text {
-  session.render((edit provider) => with ui.View = edit provider { show(edit app) }).text()
-}
-
-// The keys are sent one at a time, since Escape and another key together would be Alt and that key.
-fn press(edit session: ui.Session, keys: Str) {
-  for key in keys.chars { session.send_keys("{key}") }
-}
-
-fn frame_after(keys: Str, take app: App) -> Frame {
-  var session = ui.Session.new((80, 24))
-  press(edit session, keys)
-  session.render((edit provider) => with ui.View = edit provider { show(edit app) })
-}
-
-// Returns the text on the screen after these keys are typed.
-fn screen_after(keys: Str, number: MirrorNumber = 1) -> Text {
-  frame_after(keys, App(number)).text()
-}
+// Returns the app for a game that's under way, with nothing penciled.
+pub fn resume(current: Game) -> App { App { game: current } }
 
 // Returns what the row with this label has in the rings' columns.
 pub fn figures(screen: Str, label: Str) -> Text {
@@ -163,13 +146,6 @@ test "all of the help shows at 80 by 24, with its keys" {
   expect screen_after("?\x1b").contains("12 turns left")
 }
 
-test "q quits from every screen" {
-  var app = App(1), session = ui.Session.new(each((80, 24), (20, 5)))
-  session.send_keys(each("q", "?q", "fq", "fyq", "pq"))
-  _ = render(edit session, edit app)
-  expect session.has_quit()
-}
-
 test "after the star party there's the same mirror again, or the next one" {
   expect screen_after("3fyr") == screen_after("")
   expect screen_after("3fyn").contains("mirror 2")
@@ -185,36 +161,32 @@ test "the next mirror is the next number, even if that deals the same shape" {
 }
 
 test "a terminal that's too small says so, and no turn is played unseen" {
-  var app = App(1), session = ui.Session.new(each((79, 24), (80, 23)))
-  session.send_keys("3c")
-  expect render(edit session, edit app).contains("at least 80 by 24")
-  session.resize((80, 24))
-  expect render(edit session, edit app) == screen_after("")
+  var playing = run("3c", App(1), each((79, 24), (80, 23)))
+  expect playing.screen().contains("at least 80 by 24")
+  playing.resize((80, 24))
+  expect playing.screen() == screen_after("")
 }
 
 test "whatever keys are pressed, the score shows just when the game is over" (
   number: MirrorNumber,
   choices: List<u8>,
 ) {
-  var app = App(number), session = ui.Session.new((80, 24))
-  keys = "1234567cfyn?rpx\r\x7f".char_list()
-  for choice in choices.first_items(40) {
-    session.send_keys("{keys[choice % keys.size]}")
-    expect render(edit session, edit app).contains("Score") == app.game.is_finished
+  var playing = run("", App(number))
+  for key in pick_keys("1234567cfyn?rpx\r\x7f", choices.first_items(40)).chars {
+    playing.press("{key}")
+    expect playing.screen().contains("Score") == playing.app.game.is_finished
   }
 }
 
 test "a screen of any size can be drawn" (columns: u8, rows: u8) {
-  var app = App(1), session = ui.Session.new((Int(columns), Int(rows)))
-  session.send_keys("3?")
-  expect render(edit session, edit app).contains("How to play") == (columns >= 80 and rows >= 24)
+  screen = run("3?", App(1), (Int(columns), Int(rows))).screen()
+  expect screen.contains("How to play") == (columns >= 80 and rows >= 24)
 }
 
 test "a larger terminal has the same screen in its middle, and nothing else" {
-  var app = App(1), session = ui.Session.new((100, 30)), expected = Frame.new((100, 30))
-  press(edit session, "14")
-  expected.put_frame(10, 3, frame_after("14", App(1)))
-  expect render(edit session, edit app) == expected.text()
+  var expected = Frame.new((100, 30))
+  expected.put_frame(10, 3, run("14", App(1)).frame)
+  expect run("14", App(1), (100, 30)).screen() == expected.text()
 }
 
 test "the star party tells how the warm strokes went" {
@@ -229,11 +201,6 @@ test "the strokes are counted, even if there's one or none" {
 }
 
 // The tests below read the figures off a screen, and expect its pictures to be of those figures.
-
-// Turns that leave the game unfinished. None is a rest.
-type Turns = List<Stroke?> where it.size < game.turn_count
-
-fn keys_for(turns: Turns) -> Text { turns.map(turn => "{turn?.key else 'c'}").join("") }
 
 fn game_after(turns: Turns, number: MirrorNumber) -> Game {
   var current = Game(number)
@@ -365,16 +332,16 @@ test "README.md's guide shows real screens, and promises no more than a screen m
 }
 
 test "each bar has the color of its ring's heat" {
-  bottom_row = frame_after("11", App(1)).runs()[8]
-  bars = bottom_row.filter(run => run.text.contains("█"))
-  expect bars.map(run => (run.text.count("█") / 5, run.style.color))
+  bottom_row = run("11", App(1)).frame.runs()[8]
+  bars = bottom_row.filter(span => span.text.contains("█"))
+  expect bars.map(span => (span.text.count("█") / 5, span.style.color))
     == [(2, :red), (1, :yellow), (4, :cyan)]
 }
 
 test "the bands are yellow while the mirror is warm" {
   (keys, color) = each(("", tui.Color.cyan), ("1", tui.Color.yellow))
-  top_row = frame_after(keys, App(1)).runs()[2]
-  expect top_row.first_where(run => run.text.contains("⣿"))?.style.color == color
+  top_row = run(keys, App(1)).frame.runs()[2]
+  expect top_row.first_where(span => span.text.contains("⣿"))?.style.color == color
 }
 
 test "a mirror with a low hill in its center doesn't show a perfect one's bands" {
@@ -384,9 +351,9 @@ test "a mirror with a low hill in its center doesn't show a perfect one's bands"
 }
 
 test "the advice calls a mirror level only once a cold test has shown it" {
-  app = App { game: game.starting_with(Stroke.wide_circles.wear) }
-  expect not frame_after("3", app).text().contains("Dead level")
-  expect frame_after("3c", app).text().contains("Dead level")
+  app = resume(game.starting_with(Stroke.wide_circles.wear))
+  expect not run("3", app).screen().contains("Dead level")
+  expect run("3c", app).screen().contains("Dead level")
 }
 
 test "the star party's pictures and scores are those of its two rows of figures" (
@@ -431,17 +398,6 @@ test "the true heights are what the strokes left" {
   expect figures(screen_after("14c24c3c247fy"), "True height") == "0 0 0 0 0 0 1"
 }
 
-// The true profile stays hidden. Numbers of one length leave the heading's layout the same.
-type FourDigits = MirrorNumber where 1000 <= it <= 9999
-
-// Returns all the text and styles on the screen, but for the mirror's number.
-fn appearance(keys: Str, current: Game) -> List<List<(Text, Style)>> {
-  rows = frame_after(keys, App { game: current }).runs()
-  rows.map(
-    row => row.map(run => (run.text.replace("mirror {current.number}", "mirror"), run.style))
-  )
-}
-
 test "until the end, no screen or dialog tells apart two mirrors that test alike" (
   number: FourDigits,
   other_number: FourDigits,
@@ -472,18 +428,11 @@ test "two warm mirrors can look the same, and yet end with different profiles" {
   current = game_after([:long_w, :short], 1000)
   other = game.disguised(current, 2000)
   expect appearance("", current) == appearance("", other)
-  expect heights(frame_after("fy", App { game: current }).text(), "True height")
-    != heights(frame_after("fy", App { game: other }).text(), "True height")
+  expect heights(run("fy", resume(current)).screen(), "True height")
+    != heights(run("fy", resume(other)).screen(), "True height")
 }
 
 // The plan. In the keys below, \x1b is Escape, \x7f is Backspace and \r is Enter.
-
-fn app_after(keys: Str, take app: App) -> App {
-  var session = ui.Session.new((80, 24))
-  press(edit session, keys)
-  _ = render(edit session, edit app)
-  app
-}
 
 // Returns the plan's two rows of figures, and all that it says of the peak to valley.
 fn sums_on(screen: Str) -> List<Text> {
@@ -512,7 +461,7 @@ test "a full plan takes no more moves, and Backspace rubs out its last" {
 }
 
 test "played turns aren't free to pencil in" {
-  expect app_after("14cp" + "7".repeat(12), App(1)).penciled.size == 9
+  expect run("14cp" + "7".repeat(12), App(1)).app.penciled.size == 9
 }
 
 test "the count ignores a warm test, and played turns can't be rubbed out" {
@@ -583,23 +532,21 @@ test "nothing done on paper changes the game" (
   turns: Turns,
   choices: List<u8>,
 ) {
-  keys = "1234567cx\x7f\rfynr?".char_list()
-  scribbles = choices.first_items(40).map(choice => "{keys[choice % keys.size]}").join("")
-  planned = app_after(keys_for(turns) + "p{scribbles}\x1b", App(number)).game
+  scribbles = pick_keys("1234567cx\x7f\rfynr?", choices.first_items(40))
+  planned = run(keys_for(turns) + "p{scribbles}\x1b", App(number)).app.game
 
   // Playing on to the end shows the true shape, and the luck.
   for rest in ["", "fy", "7".repeat(12)] {
-    expect frame_after(rest, App { game: planned }).text()
-      == screen_after(keys_for(turns) + rest, number)
+    expect run(rest, resume(planned)).screen() == screen_after(keys_for(turns) + rest, number)
   }
 }
 
 test "a terminal that's too small takes no keys on paper either" {
-  var app = app_after("p1", App(1)), session = ui.Session.new((79, 24))
-  session.send_keys("3cxp")
-  _ = render(edit session, edit app)
-  session.resize((80, 24))
-  expect render(edit session, edit app) == screen_after("p1")
+  var playing = run("p1", App(1))
+  playing.resize((79, 24))
+  playing.press("3cxp")
+  playing.resize((80, 24))
+  expect playing.screen() == screen_after("p1")
 }
 
 // Returns the plan's twelve turns, each as its hour, its move and any mark.
@@ -750,8 +697,8 @@ test "both kinds of Backspace act alike, on every screen" (
   for place in ["", "p", "p?", "pf", "pfy"] {
     keys = "{keys_for(turns)}p{keys_for(wanted)}{place}"
     expect screen_after(keys + "\x08", number) == screen_after(keys + "\x7f", number)
-    expect app_after(keys + "\x08", App(number)).penciled
-      == app_after(keys + "\x7f", App(number)).penciled
+    expect run(keys + "\x08", App(number)).app.penciled
+      == run(keys + "\x7f", App(number)).app.penciled
   }
 }
 
@@ -873,8 +820,7 @@ test "asking is free, whatever keys are pressed before I back out" (
   wanted: Turns,
   choices: List<u8>,
 ) {
-  keys = "1234567cpx\x7f\rfr?".char_list()
-  fumbles = choices.first_items(20).map(choice => "{keys[choice % keys.size]}").join("")
+  fumbles = pick_keys("1234567cpx\x7f\rfr?", choices.first_items(20))
   setup = "{keys_for(turns)}p{keys_for(wanted)}\x1b"
 
   // Playing on to the end shows the true shape, and the luck.
@@ -890,27 +836,21 @@ test "asking is free, whatever keys are pressed before I back out" (
 
 const quit_title = "Quit this game?"
 
-fn has_quit_after(keys: Str, take app: App, size: (Int, Int) = (80, 24)) -> Bool {
-  var session = ui.Session.new(size)
-  press(edit session, keys)
-  _ = render(edit session, edit app)
-  session.has_quit()
-}
-
 test "q asks before it loses a game, and n goes back to the plan" {
   asking = screen_after("14cp24q")
-  expect not has_quit_after("14cp24q3x\rq", App(1))
+  expect not run("14cp24q3x\rq", App(1)).has_quit()
   expect dialog_on(asking, quit_title) == ["Nothing is saved.", "y quit  n keep playing"]
   expect screen_after("14cp24q" + each("3", "3x", "3x\r", "3x\rq")) == asking
 
   plan = screen_after("14cp24q3x\rqn")
   expect plan == screen_after("14cp24")
   expect plan.contains("9 turns left") and figures(plan, "Would leave") == "3 6 7 8 8 5 0"
-  expect has_quit_after("14cp24q3x\rqnqy", App(1))
+  expect run("14cp24q3x\rqnqy", App(1)).has_quit()
 }
 
-test "q exits at once with nothing to lose" {
-  expect has_quit_after(each("q", "pq", "p1xq", "1fyq", "p1pfyq", "1fyrq"), App(1))
+test "with nothing to lose, q exits at once from any screen, on a terminal of any size" {
+  keys = each("q", "?q", "fq", "fyq", "pq", "p1xq", "1fyq", "p1pfyq", "1fyrq")
+  expect run(keys, App(1), each((80, 24), (20, 5))).has_quit()
 }
 
 test "q asks in place of any dialog that's open" {
@@ -921,20 +861,18 @@ test "q asks in place of any dialog that's open" {
   expect screen_after(keys + "\x1b") == screen_after("1")
 }
 
-test "the question waits unanswered while the terminal is too small" {
-  var app = App(1), session = ui.Session.new((80, 24))
-  press(edit session, "14q")
-  _ = render(edit session, edit app)
-  session.resize((60, 20))
+test "the quitting dialog waits unanswered while the terminal is too small" {
+  var playing = run("14q", App(1))
+  playing.resize((60, 20))
   for key in ["", "y", "n", "\x1b"] {
-    press(edit session, key)
-    expect render(edit session, edit app).contains("at least 80 by 24") and not session.has_quit()
+    playing.press(key)
+    expect playing.screen().contains("at least 80 by 24") and not playing.has_quit()
   }
 
-  session.resize((80, 24))
-  expect render(edit session, edit app).contains(quit_title)
-  press(edit session, "n")
-  expect render(edit session, edit app) == screen_after("14")
+  playing.resize((80, 24))
+  expect playing.screen().contains(quit_title)
+  playing.press("n")
+  expect playing.screen() == screen_after("14")
 }
 
 test "whatever keys are pressed, a game or a plan is only lost by y when I'm asked" (
@@ -942,17 +880,17 @@ test "whatever keys are pressed, a game or a plan is only lost by y when I'm ask
   choices: List<u8>,
 ) {
   var app = App(number)
-  keys = "1234567cfyn?rpxq\r\x7f\x1b".char_list()
-  for choice in choices.first_items(30) {
-    app = app_after("{keys[choice % keys.size]}", app)
-    is_asking = frame_after("", app).text().contains(quit_title)
+  keys = "1234567cfyn?rpxq\r\x7f\x1b"
+  for pressed in pick_keys(keys, choices.first_items(30)).chars {
+    app = run("{pressed}", app).app
+    is_asking = run("", app).screen().contains(quit_title)
     would_lose = not app.game.is_finished and app.game.turns.size + app.penciled.size > 0
-    exits = keys.filter(key => has_quit_after("{key}", app)).map(key => "{key}").join("")
+    exits = keys.char_list().map(key => "{key}").filter(key => run(key, app).has_quit()).join("")
     expect exits == if is_asking { "y" } else if would_lose { "" } else { "q" }
-    expect frame_after("q", app).text().contains(quit_title) == would_lose
+    expect run("q", app).screen().contains(quit_title) == would_lose
 
     // A terminal that's too small couldn't show the question.
-    expect has_quit_after("q", app, (79, 24)) and not has_quit_after("y", app, (79, 24))
+    expect run("q", app, (79, 24)).has_quit() and not run("y", app, (79, 24)).has_quit()
   }
 }
 
@@ -962,18 +900,17 @@ test "being asked about quitting is free, whatever keys are pressed before I bac
   wanted: Turns,
   choices: List<u8>,
 ) {
-  keys = "1234567cpx\x7f\x08\rfr?q".char_list()
-  fumbles = choices.first_items(20).map(choice => "{keys[choice % keys.size]}").join("")
+  fumbles = pick_keys("1234567cpx\x7f\x08\rfr?q", choices.first_items(20))
   on_paper = "{keys_for(turns)}p{keys_for(wanted)}1"
   for setup in [on_paper, on_paper + "p"] {
-    before = app_after(setup, App(number))
+    before = run(setup, App(number)).app
     for back in ["n", "\x1b"] {
-      expect not has_quit_after("q{fumbles}{back}", before)
-      after = app_after("q{fumbles}{back}", before)
+      expect not run("q{fumbles}{back}", before).has_quit()
+      after = run("q{fumbles}{back}", before).app
 
       // Playing on to the end shows the true shape, and the luck.
       for rest in ["", "p", "\x1b" + "7".repeat(12)] {
-        expect frame_after(rest, after).text() == frame_after(rest, before).text()
+        expect run(rest, after).screen() == run(rest, before).screen()
       }
     }
   }
