@@ -4,6 +4,10 @@ fn after(number: MirrorNumber, moves: [Move]) -> Game {
   game
 }
 
+pub fn after_turns(number: MirrorNumber, turns: [Stroke?]) -> Game {
+  after(number, turns.map(turn => move_for(turn)))
+}
+
 fn Game.final_score(self) -> Score { @outcome()?.score else panic("it isn't finished") }
 
 test "the twelfth turn ends the game" {
@@ -50,11 +54,7 @@ test "a warm mirror scores the same as it would once cooled" (
 }
 
 test "the outcome accounts for every unit of glass" (number: MirrorNumber, turns: List<Stroke?>) {
-  var game = Game(number), expected = game.readings()
-  for turn in turns {
-    game.play(if turn is some(chosen) { :polish(chosen) } else { :cool })
-  }
-
+  var game = after_turns(number, turns), expected = Game(number).readings()
   game.play(:finish)
   revealed = game.outcome() else panic("it isn't finished")
   expect revealed.starting_profile == expected and revealed.starting_score == shape.score(expected)

@@ -7,18 +7,12 @@ fn typed(keys: Str) -> List<Stroke?> {
   keys.char_list().map(key => Stroke.all.first_where(offered => offered.key == key))
 }
 
-fn play_all(edit current: Game, moves: [Stroke?]) {
-  for move in moves { current.play(game.move_for(move)) }
-}
-
 fn sums_of(current: Game, penciled: [Stroke?]) -> Sums {
   work_out(current.turns, current.last_cold_turn, current.last_cold_readings, penciled)
 }
 
 fn sums_after(played: Str, penciled: Str, number: MirrorNumber = 1) -> Sums {
-  var current = Game(number)
-  play_all(edit current, typed(played))
-  sums_of(current, typed(penciled))
+  sums_of(game.after_turns(number, typed(played)), typed(penciled))
 }
 
 test "penciled strokes come off what the plan would leave, and not off the count" {
@@ -65,7 +59,8 @@ test "a played stroke is marked as a penciled one is, whatever the heat turned o
   }
 }
 
-// The model below follows the ticket's words, and tries every way that the strokes could cut.
+// The model below follows "Planning on paper" in README.md, and tries every way that the strokes
+// could cut.
 
 fn model_marks(moves: [Stroke?], cold_turn: Int) -> List<Int> {
   var marked = List<Int>(), ways: List<Mirror> = [Mirror([0; 7])]
@@ -138,9 +133,9 @@ test "the sums agree with the model, however much of a plan has been played" (
   number: MirrorNumber,
   moves: Moves,
 ) {
-  var current = Game(number), cold_turn = 0, cold_readings = current.readings()
+  var cold_turn = 0, cold_readings = Game(number).readings()
   for used in 0..=moves.size {
-    if used > 0 { play_all(edit current, moves[used - 1..used]) }
+    current = game.after_turns(number, moves[..used])
     if current.is_cold() { (cold_turn, cold_readings) = (used, current.readings()) }
 
     sums = sums_of(current, moves[used..])
@@ -160,15 +155,11 @@ test "a plan that's played leaves what the paper said, whenever that was read" (
   number: MirrorNumber,
   moves: Moves,
 ) {
-  var current = Game(number), promises: List<Sums> = [sums_of(current, moves)]
-  for used in 1..=moves.size {
-    play_all(edit current, moves[used - 1..used])
-    promises.push(sums_of(current, moves[used..]))
-  }
-
-  current.play(:finish)
-  profile = current.outcome()?.profile else panic("it isn't finished")
-  for sums in promises {
+  var ended = game.after_turns(number, moves)
+  ended.play(:finish)
+  profile = ended.outcome()?.profile else panic("it isn't finished")
+  for used in 0..=moves.size {
+    sums = sums_of(game.after_turns(number, moves[..used]), moves[used..])
     if sums.range is some(range) {
       expect range.least <= shape.peak_to_valley(profile) <= range.greatest
     } else {
@@ -200,9 +191,9 @@ test "some luck gives each end of the range, however much of a plan has been pla
   number: MirrorNumber,
   moves: Moves,
 ) {
-  var current = Game(number), when_cold = copy current
+  var when_cold = Game(number)
   for used in 0..=moves.size {
-    if used > 0 { play_all(edit current, moves[used - 1..used]) }
+    current = game.after_turns(number, moves[..used])
     if current.is_cold() { when_cold = current }
     expect_real_ends(sums_of(current, moves[used..]), when_cold, moves[when_cold.turns.size..])
   }

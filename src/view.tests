@@ -202,15 +202,6 @@ test "the strokes are counted, even if there's one or none" {
 
 // The tests below read the figures off a screen, and expect its pictures to be of those figures.
 
-fn game_after(turns: Turns, number: MirrorNumber) -> Game {
-  var current = Game(number)
-  for turn in turns {
-    current.play(if turn is some(chosen) { :polish(chosen) } else { :cool })
-  }
-
-  current
-}
-
 fn heights(screen: Str, label: Str) -> Rings {
   words = figures(screen, label).words().list()
   shape.by_ring(ring => words[ring].to_int() else panic("{label} has no figures"))
@@ -251,7 +242,7 @@ test "the workshop's bars and bands show the latest test, warm or cold" (
   number: MirrorNumber,
   turns: Turns,
 ) {
-  current = game_after(turns, number)
+  current = game.after_turns(number, turns)
   screen = screen_after(keys_for(turns), number)
   expect heights(screen, "Reading") == current.readings()
   expect screen.contains("WARM TEST") != current.is_cold()
@@ -264,7 +255,7 @@ test "the heat marks, the advice and the warning on finishing are the game's" (
   number: MirrorNumber,
   turns: Turns,
 ) {
-  current = game_after(turns, number)
+  current = game.after_turns(number, turns)
   screen = screen_after(keys_for(turns), number)
   marks = current.warmth().map(warmth => match warmth {
     :cold => "·"
@@ -404,7 +395,7 @@ test "until the end, no screen or dialog tells apart two mirrors that test alike
   turns: Turns,
 ) {
   for count in 0..=turns.size {
-    current = game_after(turns[..count], number)
+    current = game.after_turns(number, turns[..count])
     for keys in ["", "f", "?", "p1cp"] {
       expect appearance(keys, current) == appearance(keys, game.disguised(current, other_number))
     }
@@ -425,7 +416,7 @@ test "the heading has the mirror's number and the time, and nothing more" (
 }
 
 test "two warm mirrors can look the same, and yet end with different profiles" {
-  current = game_after([:long_w, :short], 1000)
+  current = game.after_turns(1000, [:long_w, :short])
   other = game.disguised(current, 2000)
   expect appearance("", current) == appearance("", other)
   expect heights(run("fy", resume(current)).screen(), "True height")
@@ -583,7 +574,7 @@ test "the plan's turns, figures and chart are those of the game and its sums" (
   turns: Turns,
   wanted: Turns,
 ) {
-  current = game_after(turns, number)
+  current = game.after_turns(number, turns)
   penciled = wanted.first_items(12 - turns.size)
   worked = sums.work_out(turns, current.last_cold_turn, current.last_cold_readings, penciled)
   screen = screen_after(keys_for(turns) + "p" + keys_for(wanted), number)
@@ -620,7 +611,7 @@ test "the plan doesn't tell apart two games that differ in all that it may not u
   penciled: Turns,
 ) {
   for count in 0..=turns.size {
-    current = game_after(turns[..count], number)
+    current = game.after_turns(number, turns[..count])
     keys = "p" + keys_for(penciled)
     expect appearance(keys, current) == appearance(keys, game.reheated(current, other_number))
   }
