@@ -3,6 +3,7 @@ import sockets { FakeSignals }
 import system { FakeEnv, FakeLog, FakeStdin, FakeStdout }
 import unix { FakeTerminal }
 import extra/tui
+import ./screen_text { figures }
 
 with Env = FakeEnv.new(),
   Log = FakeLog.new(),
@@ -92,7 +93,7 @@ fn with_alt(keys: Str) -> List<Text> { keys.char_list().map(key => "\x1b{key}") 
 test "keys with Alt leave the plan as it was" {
   run_as_written()
   plan = terminal_after(plain("p14"))
-  expect plan.contains("12 turns left") and view.figures(plan, "Would leave") == "4 10 9 9 12 7 0"
+  expect plan.contains("12 turns left") and figures(plan, "Would leave") == "4 10 9 9 12 7 0"
   expect plan.contains("(Center rub)") and plan.contains("(Chordal stroke)")
 
   strays = with_alt("3cx\r\x7fq")
@@ -124,7 +125,7 @@ test "keys with Alt leave the workshop and its dialogs as they were, and Escape 
   expect terminal_after(keys).contains("Peak to valley 16, with 12 turns left.")
 
   played = terminal_after(keys + plain("\x1b3"))
-  expect view.figures(played, "Reading") == "8 13 9 9 17 10 0" and played.contains("11 turns left")
+  expect figures(played, "Reading") == "8 13 9 9 17 10 0" and played.contains("11 turns left")
 }
 
 // Keys of several bytes: a letter, Up, Delete, F1, F5, and the keypad's Enter, 3 and middle key.

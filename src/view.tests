@@ -2,20 +2,16 @@ import extra/tui { Frame }
 import ./dots
 import ./notebook
 import ./player { FourDigits, Turns, appearance, keys_for, pick_keys, run, screen_after }
-import ./ronchi
 import ./saturn
-import ./shape { Rings, Score, ring_count }
+import ./screen_text {
+  bands_area, bars_area, crop, dialog_on, expect_bars_and_bands, figures, heights, largest,
+  screen_with,
+}
+import ./shape { Score, ring_count }
 import ./sums
 
 // Returns the app for a game that's under way, with nothing penciled.
 pub fn resume(current: Game) -> App { App { game: current } }
-
-// Returns what the row with this label has in the rings' columns.
-pub fn figures(screen: Str, label: Str) -> Text {
-  line =
-    screen.lines().first_where(line => line.trim().starts_with(label)) else return "no such row"
-  line.trim().trim_prefix(label).words().list().first_items(7).join(" ")
-}
 
 fn advice_on(screen: Str) -> Text { screen.lines()[22].trim() }
 
@@ -200,44 +196,6 @@ test "the strokes are counted, even if there's one or none" {
   expect screen_after("14c2432c47fy").contains(" 8 strokes: 3 cut deep, 0 cut light")
 }
 
-// The tests below read the figures off a screen, and expect its pictures to be of those figures.
-
-fn heights(screen: Str, label: Str) -> Rings {
-  words = figures(screen, label).words().list()
-  shape.by_ring(ring => words[ring].to_int() else panic("{label} has no figures"))
-}
-
-// Where each picture is on a screen of 80 by 24.
-const bars_area = dots.Area { column: 15, row: 2, columns: 40, rows: 8 }
-const bands_area = dots.Area { column: 57, row: 2, columns: 22, rows: 11 }
-const eyepiece_area = dots.Area { column: 1, row: 13, columns: 40, rows: 10 }
-
-fn crop(screen: Str, area: dots.Area) -> List<Text> {
-  lines = screen.lines()
-  List.filled_by(area.rows, row => {
-    cells = (lines.get(area.row + row) else "").pad_end(80).char_list()
-    cells[area.column..area.column + area.columns].map(cell => "{cell}").join("")
-  })
-}
-
-// Returns a screen that has nothing but what `draw` puts below the heading and inside the margin.
-fn screen_with(draw: fn(edit Frame)) -> Text {
-  var canvas = Frame.new((78, 21)), whole = Frame.new((80, 24))
-  draw(edit canvas)
-  whole.put_frame(1, 2, canvas)
-  whole.text()
-}
-
-fn expect_bars_and_bands(screen: Str, shown: Rings) {
-  expected = screen_with((edit frame) => {
-    chart.draw_bars(edit frame, 0, shown, [Style {}; ring_count])
-    ronchi.draw(edit frame, chart.side_column, shown, Style {})
-  })
-
-  expect crop(screen, bars_area) == crop(expected, bars_area)
-  expect crop(screen, bands_area) == crop(expected, bands_area)
-}
-
 test "the workshop's bars and bands show the latest test, warm or cold" (
   number: MirrorNumber,
   turns: Turns,
@@ -347,6 +305,8 @@ test "the advice calls a mirror level only once a cold test has shown it" {
   expect run("3c", app).screen().contains("Dead level")
 }
 
+const eyepiece_area = dots.Area { column: 1, row: 13, columns: 40, rows: 10 }
+
 test "the star party's pictures and scores are those of its two rows of figures" (
   number: MirrorNumber,
   turns: Turns,
@@ -422,8 +382,6 @@ test "two warm mirrors can look the same, and yet end with different profiles" {
   expect heights(run("fy", resume(current)).screen(), "True height")
     != heights(run("fy", resume(other)).screen(), "True height")
 }
-
-// The plan. In the keys below, \x1b is Escape, \x7f is Backspace and \r is Enter.
 
 // Returns the plan's two rows of figures, and all that it says of the peak to valley.
 fn sums_on(screen: Str) -> List<Text> {
@@ -693,10 +651,6 @@ test "both kinds of Backspace act alike, on every screen" (
   }
 }
 
-// Finishing.
-
-fn largest(screen: Str, label: Str) -> Int { heights(screen, label).max() else panic("no rings") }
-
 test "the star party gives the peak to valley, whether it got better, got worse or stayed" {
   (number, keys, score, line) = each(
     (1, "fy", 28, "Peak to valley 16, from 16 at the start."),
@@ -720,16 +674,7 @@ test "the star party's peaks to valley are the largest figures of its two rows" 
   }
 }
 
-// Returns the rows inside a dialog's border that aren't blank.
-fn dialog_on(screen: Str, title: Str = "Declare the mirror finished?") -> List<Text> {
-  rows = crop(screen, dots.Area { column: 15, row: 0, columns: 50, rows: 24 })
-  top = rows.find_where(row => row.contains(title)) else panic("it isn't open")
-  rows[top + 1..]
-    .filter_map(row => row.strip_prefix("│")?.strip_suffix("│"))
-    .map(row => Text(row.trim()))
-    .filter(row => not row.is_empty())
-}
-
+const finish_title = "Declare the mirror finished?"
 const cold_sentence = "It's cold, so what you see is what you'll get."
 const finishing_keys = "y finish  n one more session  q quit"
 
@@ -740,7 +685,7 @@ test "the dialog gives a cold mirror's peak to valley, and the turns left" {
     (1, "6c6c6cf", "Peak to valley 17, with 6 turns left."),
     (2, "66ccf", "Peak to valley 12, with 8 turns left."),
   )
-  expect dialog_on(screen_after(keys, MirrorNumber(number)))
+  expect dialog_on(screen_after(keys, MirrorNumber(number)), finish_title)
     == [cold_sentence, line, finishing_keys]
   expect screen_after("fn") == screen_after("")
   expect figures(screen_after("6c6c6cfy"), "True height") == "0 7 4 8 17 13 7"
@@ -756,7 +701,8 @@ test "the dialog counts the penciled moves, and leaves them out of its figure" {
     ),
     ("14c24c3c24cp7", "Peak to valley 3, with 1 turn left.", "1 penciled move won't be played."),
   )
-  expect dialog_on(screen_after(keys + "\x1bf")) == [cold_sentence, peak, unplayed, finishing_keys]
+  expect dialog_on(screen_after(keys + "\x1bf"), finish_title)
+    == [cold_sentence, peak, unplayed, finishing_keys]
 }
 
 test "a plan is kept if I back out, and isn't played if I finish" {
@@ -769,7 +715,7 @@ test "the dialog gives no figure for a warm mirror, whose test would be wrong" {
   expect largest(screen_after("14"), "Reading") == 14
   expect largest(screen_after("14fy"), "True height") == 12
   expect screen_after("14f").contains("Peak to valley unknown, with 10 turns left.")
-  expect dialog_on(screen_after("14pc3\x1bf")) == [
+  expect dialog_on(screen_after("14pc3\x1bf"), finish_title) == [
     "It's still warm, so it isn't quite the shape",
     "that the test shows.",
     "Peak to valley unknown, with 10 turns left.",
@@ -801,7 +747,7 @@ test "the dialog agrees with the heading, the plan and the star party" (
     expected.push(finishing_keys)
 
     sentence_rows = if before.contains("COLD TEST") { 1 } else { 2 }
-    expect dialog_on(screen_after(keys + "f", number))[sentence_rows..] == expected
+    expect dialog_on(screen_after(keys + "f", number), finish_title)[sentence_rows..] == expected
   }
 }
 
@@ -822,8 +768,6 @@ test "asking is free, whatever keys are pressed before I back out" (
     }
   }
 }
-
-// Quitting.
 
 const quit_title = "Quit this game?"
 
