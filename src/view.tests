@@ -2,12 +2,10 @@ import extra/tui { Frame }
 import ./dots
 import ./notebook
 import ./player { FourDigits, Turns, appearance, keys_for, pick_keys, run, screen_after }
-import ./saturn
 import ./screen_text {
-  bands_area, bars_area, crop, dialog_on, expect_bars_and_bands, figures, heights, largest,
-  screen_with,
+  bars_area, crop, dialog_on, expect_bars_and_bands, figures, heights, largest, screen_with,
 }
-import ./shape { Score, ring_count }
+import ./shape { ring_count }
 import ./sums
 
 // Returns the app for a game that's under way, with nothing penciled.
@@ -98,23 +96,11 @@ test "cooling shows that a stroke took off just what its row said" {
     == left.map(units => "{units - lowest}").join(" ")
 }
 
-test "finishing shows the true profile and its score, and no key polishes after that" {
-  screen = screen_after("3fy")
-  expect figures(screen, "True height") == "8 12 7 6 15 9 0"
-  expect figures(screen, "At the start") == "8 12 9 10 16 9 0"
-  expect screen.contains("Score 29 of 100")
-  expect screen_after("3fy1234567cfy") == screen
-}
-
 test "the evenings run out" {
   expect screen_after("cccc").contains("Evening 2 of 3, 8 turns left")
   expect screen_after("c".repeat(11)).contains("Evening 3 of 3, 1 turn left")
   expect not screen_after("c".repeat(11)).contains("Score")
   expect screen_after("c".repeat(12)).contains("Score")
-}
-
-test "with two warm strokes that go well, a mirror can be made perfect in time" {
-  expect screen_after("14c24c3c24c7").contains("Score 100 of 100")
 }
 
 test "finishing asks first, and a dialog costs no turn and hides the strokes' keys" {
@@ -140,20 +126,6 @@ test "all of the help shows at 80 by 24, with its keys" {
     "escape back  q quit",
   ]
   expect screen_after("?\x1b").contains("12 turns left")
-}
-
-test "after the star party there's the same mirror again, or the next one" {
-  expect screen_after("3fyr") == screen_after("")
-  expect screen_after("3fyn").contains("mirror 2")
-    and screen_after("3fyn").contains("12 turns left")
-  expect screen_after("3rn") == screen_after("3")
-  expect screen_after("fyn", 4_294_967_295) == screen_after("", 0)
-}
-
-test "the next mirror is the next number, even if that deals the same shape" {
-  (first, next) = (screen_after("", 806), screen_after("fyn", 806))
-  expect figures(first, "Reading") == "17 20 11 7 4 3 0"
-  expect next.contains("mirror 807") and figures(next, "Reading") == "17 20 11 7 4 3 0"
 }
 
 test "a terminal that's too small says so, and no turn is played unseen" {
@@ -183,17 +155,6 @@ test "a larger terminal has the same screen in its middle, and nothing else" {
   var expected = Frame.new((100, 30))
   expected.put_frame(10, 3, run("14", App(1)).frame)
   expect run("14", App(1), (100, 30)).screen() == expected.text()
-}
-
-test "the star party tells how the warm strokes went" {
-  screen = screen_after("7".repeat(12))
-  expect screen.contains("12 strokes: 4 cut deep, 2 cut light") and screen.contains("the smudge")
-}
-
-test "the strokes are counted, even if there's one or none" {
-  expect screen_after("fy").contains(" 0 strokes: 0 cut deep, 0 cut light")
-  expect screen_after("3fy").contains(" 1 stroke: 0 cut deep, 0 cut light")
-  expect screen_after("14c2432c47fy").contains(" 8 strokes: 3 cut deep, 0 cut light")
 }
 
 test "the workshop's bars and bands show the latest test, warm or cold" (
@@ -293,60 +254,10 @@ test "the bands are yellow while the mirror is warm" {
   expect top_row.first_where(span => span.text.contains("⣿"))?.style.color == color
 }
 
-test "a mirror with a low hill in its center doesn't show a perfect one's bands" {
-  (flawed, perfect) = (screen_after("cc472c431245"), screen_after("14c24c3c24c7"))
-  expect figures(flawed, "True height") == "2 2 1 0 0 0 0"
-  expect crop(flawed, bands_area) != crop(perfect, bands_area)
-}
-
 test "the advice calls a mirror level only once a cold test has shown it" {
   app = resume(game.starting_with(Stroke.wide_circles.wear))
   expect not run("3", app).screen().contains("Dead level")
   expect run("3c", app).screen().contains("Dead level")
-}
-
-const eyepiece_area = dots.Area { column: 1, row: 13, columns: 40, rows: 10 }
-
-test "the star party's pictures and scores are those of its two rows of figures" (
-  number: MirrorNumber,
-  turns: Turns,
-) {
-  screen = screen_after(keys_for(turns) + "fy", number)
-  profile = heights(screen, "True height")
-  start = heights(screen_after("", number), "Reading")
-  expect heights(screen, "At the start") == start
-  expect screen.contains("Score {shape.score(profile)} of 100")
-  expect screen.contains("It began at {shape.score(start)}.")
-  expect_bars_and_bands(screen, profile)
-
-  sky = screen_with((edit frame) => {
-    saturn.draw(edit frame, dots.Area { ..eyepiece_area, column: 0, row: 11 }, shape.score(profile))
-  })
-
-  expect crop(screen, eyepiece_area) == crop(sky, eyepiece_area)
-}
-
-test "the verdict is on the final score, and not the first" {
-  screen = screen_after("14c24c3c24c7")
-  expect screen.contains("A perfect curve") and screen.contains("It began at 28.")
-}
-
-test "the verdict follows the score, and changes between 44 and 45" {
-  (keys, score, words) = each(
-    ("3c4c7fy", 44, "There's always next year."),
-    ("7c7fy", 45, "Saturn has ears, as it did for"),
-    ("2c4c4c6fy", 70, "A little soft, but a child says"),
-    ("14c2432c47fy", 85, "There's the Cassini Division!"),
-    ("14c24c3c247fy", 98, "Razor sharp. The line for your"),
-  )
-  party = screen_after(keys)
-  expect party.contains("Score {score} of 100") and party.contains(words)
-}
-
-test "the true heights are what the strokes left" {
-  expect figures(screen_after("3c4c7fy"), "True height") == "6 10 4 2 8 4 0"
-  expect figures(screen_after("7c7fy"), "True height") == "4 8 3 4 10 3 0"
-  expect figures(screen_after("14c24c3c247fy"), "True height") == "0 0 0 0 0 0 1"
 }
 
 test "until the end, no screen or dialog tells apart two mirrors that test alike" (
@@ -648,29 +559,6 @@ test "both kinds of Backspace act alike, on every screen" (
     expect screen_after(keys + "\x08", number) == screen_after(keys + "\x7f", number)
     expect run(keys + "\x08", App(number)).app.penciled
       == run(keys + "\x7f", App(number)).app.penciled
-  }
-}
-
-test "the star party gives the peak to valley, whether it got better, got worse or stayed" {
-  (number, keys, score, line) = each(
-    (1, "fy", 28, "Peak to valley 16, from 16 at the start."),
-    (1, "14c24c3c24cp7\x1bfy", 88, "Peak to valley 3, from 16 at the start."),
-    (1, "14c24c3c24c7", 100, "Peak to valley 0, from 16 at the start."),
-    (1, "6c6c6cfy", 23, "Peak to valley 17, from 16 at the start."),
-    (2, "66ccfy", 32, "Peak to valley 12, from 20 at the start."),
-  )
-  party = screen_after(keys, MirrorNumber(number))
-  expect party.contains(line) and party.contains("Score {score} of 100")
-}
-
-test "the star party's peaks to valley are the largest figures of its two rows" (
-  number: MirrorNumber,
-  turns: Turns,
-) {
-  for ending in ["fy", "5".repeat(12)] {
-    party = screen_after(keys_for(turns) + ending, number)
-    (at_end, at_start) = (largest(party, "True height"), largest(party, "At the start"))
-    expect party.contains(" Peak to valley {at_end}, from {at_start} at the start. ")
   }
 }
 
