@@ -7,7 +7,7 @@ import ./stroke { Grip, Stroke }
 // The most that a ring can swell from a stroke on a cold mirror and the stroke after it.
 pub spec fn heat_of_two(first: Stroke, second: Stroke, ring: Int) -> Int {
   (stroke.heat_from(first.wear).get(ring) else 0)
-    + (stroke.heat_from(second.cut(:grabs)).get(ring) else 0)
+    + (stroke.heat_from(second.cut(:deep)).get(ring) else 0)
 }
 
 // Up to three moves can leave a cold mirror warm in two ways. They end with a stroke, or with one
@@ -55,7 +55,7 @@ fn could_be_warm(moves: [Stroke?]) -> Bool {
         == (any ring in 0..ring_count { heat_of_two(first, second, ring) >= 6 })
     }
 
-    if move is some(chosen) { _ = hottest.polish(chosen, :grabs) } else { hottest.rest() }
+    if move is some(chosen) { _ = hottest.polish(chosen, :deep) } else { hottest.rest() }
   }
 
   not hottest.is_cold()
@@ -138,8 +138,8 @@ pub fn range(glass: Mirror, moves: [Stroke?], turn: Size) -> Range {
   steady = range_with(glass, moves, turn, :steady)
   if moves[turn] is none or glass.is_cold() { return steady }
 
-  light = range_with(glass, moves, turn, :skates)
-  deep = range_with(glass, moves, turn, :grabs)
+  light = range_with(glass, moves, turn, :light)
+  deep = range_with(glass, moves, turn, :deep)
   Range {
     least: min(steady.least, min(light.least, deep.least)),
     greatest: max(steady.greatest, max(light.greatest, deep.greatest)),

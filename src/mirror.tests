@@ -17,10 +17,10 @@ test "any one stroke distorts the next test, and one rest puts that right" {
   expect mirror.is_cold()
 }
 
-test "on a warm mirror the lap can grab, and heat builds up beyond one rest" {
+test "on a warm mirror a stroke can cut deep, and heat builds up beyond one rest" {
   var mirror = Mirror(hill)
-  _ = mirror.polish(:center_rub, :grabs)
-  expect mirror.polish(:center_rub, :grabs) == :grabs
+  _ = mirror.polish(:center_rub, :deep)
+  expect mirror.polish(:center_rub, :deep) == :deep
   expect mirror.surface == [-10, -5, 2, 4, 1, 0, 0] and mirror.heat == [7, 5, 2, 0, 0, 0, 0]
   mirror.rest()
   expect mirror.heat == [1, 0, 0, 0, 0, 0, 0]

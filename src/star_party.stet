@@ -49,8 +49,8 @@ fn draw_score(edit frame: Frame, column: Int, top: Int, outcome: Outcome) {
   frame.put(column, top + 1, "It began at {outcome.starting_score}.", faint)
   for index, line in verdict(outcome.score) { frame.put(column, top + 3 + index, line, Style {}) }
 
-  deep = outcome.grips.count(grip => grip is :grabs)
-  light = outcome.grips.count(grip => grip is :skates)
+  deep = outcome.grips.count(grip => grip is :deep)
+  light = outcome.grips.count(grip => grip is :light)
   strokes = outcome.grips.size.with_noun("stroke", "strokes")
   frame.put(column, top + 6, "{strokes}: {deep} cut deep, {light} cut light", faint)
 }

@@ -12,8 +12,8 @@ pub table Stroke | key: Char | title: Str       | wear: Rings {
   short          | '7'       | "Short stroke"   | [2, 2, 3, 3, 3, 3, 0]
 }
 
-// How the lap takes hold of the glass. Warm pitch is soft, and may skate or grab.
-pub type Grip = skates | steady | grabs
+// How the lap takes hold of the glass. Warm pitch is soft, so a stroke may cut light or deep.
+pub type Grip = light | steady | deep
 
 pub fn Stroke.cut(self, grip: Grip) -> Rings {
   claim every ring in 0..ring_count { result[ring] >= 0 }
@@ -22,17 +22,17 @@ pub fn Stroke.cut(self, grip: Grip) -> Rings {
 
   // The half that's added or taken away is rounded down.
   claim every ring in 0..ring_count {
-    if grip is :skates { result[ring] == @wear[ring].ceil_div(2) }
+    if grip is :light { result[ring] == @wear[ring].ceil_div(2) }
   }
 
   claim every ring in 0..ring_count {
-    if grip is :grabs { result[ring] == 3 * @wear[ring] / 2 }
+    if grip is :deep { result[ring] == 3 * @wear[ring] / 2 }
   }
 
   shape.by_ring(ring => match grip {
-    :skates => @wear[ring] - @wear[ring] / 2
+    :light => @wear[ring] - @wear[ring] / 2
     :steady => @wear[ring]
-    :grabs => @wear[ring] + @wear[ring] / 2
+    :deep => @wear[ring] + @wear[ring] / 2
   })
 }
 

@@ -1,7 +1,7 @@
 import ./shape
 
-expect Stroke.long_w.cut(:skates) == [3, 2, 2, 2, 1, 1, 0]
-expect Stroke.long_w.cut(:grabs) == [7, 6, 6, 4, 3, 1, 0]
+expect Stroke.long_w.cut(:light) == [3, 2, 2, 2, 1, 1, 0]
+expect Stroke.long_w.cut(:deep) == [7, 6, 6, 4, 3, 1, 0]
 expect heat_from([0, 0, 2, 4, 1, 0, 0]) == [0, 1, 2, 3, 2, 1, 0]
 expect heat_from([4, 2, 0, 0, 0, 0, 4]) == [3, 2, 1, 0, 0, 1, 2]
 
