@@ -66,20 +66,20 @@ pub spec fn since_cold(moves: [Stroke?], cold_turn: Int, turn: Int) -> [Stroke?]
   if 0 <= cold_turn <= turn <= moves.size { moves[max(cold_turn, turn / 4 * 4)..turn] } else { [] }
 }
 
-// Each turn's stroke, if the mirror could be warm for it.
-pub spec fn marked(moves: [Stroke?], cold_turn: Int) -> [Stroke?] {
+// For each turn, whether it has a stroke that could find the mirror warm.
+pub spec fn marked(moves: [Stroke?], cold_turn: Int) -> [Bool] {
   range_list(0, moves.size)
-    .map(turn => if leaves_heat(since_cold(moves, cold_turn, turn)) { moves[turn] } else { none })
+    .map(turn => moves[turn] is not none and leaves_heat(since_cold(moves, cold_turn, turn)))
 }
 
-// Returns each turn's stroke if it's a gamble, and otherwise none. `moves` begins at the game's
-// first turn, and the last cold test was taken after `cold_turn` of them.
-pub fn among(moves: [Stroke?], cold_turn: Size) -> List<Stroke?> {
+// Returns whether each move is a gamble. `moves` begins at the game's first turn, and the last cold
+// test was taken after `cold_turn` of them.
+pub fn marks(moves: [Stroke?], cold_turn: Size) -> List<Bool> {
   claim result == marked(moves, cold_turn)
 
   List.filled_by(moves.size, turn => {
     known_cold = max(cold_turn, turn - turn % turns_per_evening)
-    if turn > known_cold and could_be_warm(moves[known_cold..turn]) { moves[turn] } else { none }
+    moves[turn] is not none and turn > known_cold and could_be_warm(moves[known_cold..turn])
   })
 }
 

@@ -49,13 +49,13 @@ pub fn draw(edit frame: Frame, column: Int, top: Int, turns: [Stroke?], penciled
   }
 }
 
-// Lists all the turns, for the plan. `gambles` has one item for each that's played or penciled.
+// Lists all the turns, for the plan. `is_gamble` has one item for each that's played or penciled.
 pub fn draw_evenings(
   edit frame: Frame,
   column: Int,
   turns: [Stroke?],
   penciled: [Stroke?],
-  gambles: [Stroke?],
+  is_gamble: [Bool],
 ) {
   rows_per_evening = turns_per_evening + 2
   for evening in 0..evening_count {
@@ -65,9 +65,9 @@ pub fn draw_evenings(
       row = top + 1 + hour
       turn = evening * turns_per_evening + hour
       draw_turn(edit frame, column, row, turn, turns, penciled)
-      if turn >= gambles.size {
+      if turn >= is_gamble.size {
         frame.put(column + 7, row, "free", faint)
-      } else if gambles[turn] is not none {
+      } else if is_gamble[turn] {
         frame.put(column + 22, row, "*", Style { color: :yellow, bold: true })
       }
     }

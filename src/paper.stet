@@ -33,7 +33,7 @@ pub fn draw(edit frame: Frame, current: Game, penciled: [Stroke?]) {
   chart.draw_figures(edit frame, chart.height + 1, "By my count", worked.count, Style {})
   frame.put(0, chart.height + 2, peak_to_valley(worked), Style { bold: true })
   workshop.draw_strokes(edit frame, workshop.strokes_row)
-  notebook.draw_evenings(edit frame, turns_column, current.turns, penciled, worked.gambles)
+  notebook.draw_evenings(edit frame, turns_column, current.turns, penciled, worked.is_gamble)
   frame.put(
     0,
     workshop.advice_row,

@@ -113,8 +113,8 @@ test "the plan's turns, figures and chart are those of the game and its sums" (
   var moves = turns.map(turn => Text(turn?.title else "Let it cool"))
   moves.append(penciled.map(turn => "({turn?.title else "Let it cool"})"))
   moves.grow_to(12, "free")
-  for turn, marked in worked.gambles {
-    if marked is not none { moves[turn].add(" *") }
+  for turn, marked in worked.is_gamble {
+    if marked { moves[turn].add(" *") }
   }
 
   expect turns_on(screen) == List.filled_by(12, turn => "{7 + turn % 4} pm {moves[turn]}")

@@ -93,7 +93,7 @@ spec fn is_accounted_for(
 ) -> Bool {
   if not 0 <= cold_turn <= turn <= moves.size { return false }
 
-  is_sure = every marked in gamble.marked(moves, cold_turn)[..turn] { marked is none }
+  is_sure = every marked in gamble.marked(moves, cold_turn)[..turn] { not marked }
   is_as_listed = every ring in 0..ring_count {
     glass.surface[ring] + sums.listed(moves[cold_turn..turn], ring) - cold_readings[ring]
       == glass.surface[0] + sums.listed(moves[cold_turn..turn], 0) - cold_readings[0]
@@ -150,7 +150,7 @@ proof fn follows_turn(
   prove gamble.since_cold(moves, cold_turn, turn + 1)
     == if turn % 4 == 3 { [] } else { tonight + [moves[turn]] }
   prove gamble.is_within_limits(after.heat, gamble.since_cold(moves, cold_turn, turn + 1))
-  prove if gamble.marked(moves, cold_turn)[turn] is none { grip is :steady }
+  prove if not gamble.marked(moves, cold_turn)[turn] { grip is :steady }
   prove every ring in 0..ring_count {
     sums.listed(moves[cold_turn..turn + 1], ring)
       == sums.listed(moves[cold_turn..turn], ring) + sums.listed([moves[turn]], ring)
@@ -168,11 +168,11 @@ proof fn ends_as_said(
   require is_foreseen(glass, moves, cold_turn, cold_readings, moves.size)
   require shape.spread(glass.surface) <= Int.max_value()
   require sums.is_less_wear(worked.would_leave, cold_readings, moves[cold_turn..])
-  require worked.gambles == gamble.marked(moves, cold_turn)
+  require worked.is_gamble == gamble.marked(moves, cold_turn)
   require if worked.range is some(range) {
     gamble.is_range_of(range, Mirror(cold_readings), moves, cold_turn)
   } else {
-    every marked in worked.gambles { marked is none }
+    every marked in worked.is_gamble { not marked }
   }
 
   claim bears_out(glass.surface, worked)

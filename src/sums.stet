@@ -11,8 +11,8 @@ pub data Sums {
   // That, less the listed wear of the penciled strokes.
   would_leave: Rings,
   peak_to_valley: Int,
-  // One for each turn that's played or penciled. It's the stroke, if that's a gamble.
-  gambles: List<Stroke?>,
+  // One for each move that's played or penciled.
+  is_gamble: List<Bool>,
   // It's none if there are no gambles.
   range: gamble.Range?,
 }
@@ -31,23 +31,23 @@ pub fn work_out(
   claim is_less_wear(result.count, cold_readings, turns[cold_turn..])
   claim is_less_wear(result.would_leave, cold_readings, moves[cold_turn..])
   claim result.peak_to_valley == shape.spread(result.would_leave)
-  claim result.gambles == gamble.marked(moves, cold_turn)
-  claim (result.range is none) == every marked in result.gambles { marked is none }
+  claim result.is_gamble == gamble.marked(moves, cold_turn)
+  claim (result.range is none) == every marked in result.is_gamble { not marked }
   claim if result.range is some(range) {
     gamble.is_range_of(range, Mirror(cold_readings), moves, cold_turn)
   }
 
   count = less_wear(cold_readings, turns[cold_turn..])
   would_leave = less_wear(count, penciled)
-  gambles = gamble.among(turns + penciled, cold_turn)
-  is_sure = gambles.all(marked => marked is none)
+  is_gamble = gamble.marks(turns + penciled, cold_turn)
+  is_sure = is_gamble.all(marked => not marked)
   range = if is_sure {
     none
   } else {
     gamble.range(Mirror(cold_readings), turns + penciled, cold_turn)
   }
 
-  Sums { count, would_leave, peak_to_valley: shape.peak_to_valley(would_leave), gambles, range }
+  Sums { count, would_leave, peak_to_valley: shape.peak_to_valley(would_leave), is_gamble, range }
 }
 
 // The listed wear of these moves on one ring.

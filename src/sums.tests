@@ -35,8 +35,8 @@ test "both rows count from the lowest ring" {
 // Returns the turns that are marked, numbered from 1.
 fn Sums.marked(self) -> List<Int> {
   var turns = List<Int>()
-  for turn, marked in @gambles {
-    if marked is not none { turns.push(turn + 1) }
+  for turn, marked in @is_gamble {
+    if marked { turns.push(turn + 1) }
   }
 
   turns
