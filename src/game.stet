@@ -13,10 +13,11 @@ pub const turn_count = evening_count * turns_per_evening
 // The same number always gives the same mirror, and the same luck.
 pub type MirrorNumber = u32
 
-pub type Move = polish(Stroke) | cool | finish
+// What the player does with a turn.
+pub type Move = polish(Stroke) | rest
 
 pub fn move_for(turn: Stroke?) -> Move {
-  if turn is some(chosen) { :polish(chosen) } else { :cool }
+  if turn is some(chosen) { :polish(chosen) } else { :rest }
 }
 
 // All that a hand on the glass can tell, from the weakest heat mark to the strongest.
@@ -160,7 +161,7 @@ pub fn Game.play(edit self, move: Move) {
   }
 
   // Heat builds up while you polish, a rest leaves a sixth of it, and a night leaves none.
-  claim if move is :finish or old @is_finished {
+  claim if old @is_finished {
     @mirror.heat == old @mirror.heat
   } else if @turns.size % 4 == 0 {
     @is_cold()
@@ -179,11 +180,9 @@ pub fn Game.play(edit self, move: Move) {
     @last_cold_readings == old @last_cold_readings and @last_cold_turn == old @last_cold_turn
   }
 
-  // A stroke or a rest takes one turn, and only the last turn or the player ends the game.
+  // A move takes one turn, and only the last turn's ends the game.
   claim if old @is_finished {
     identical(self, old self)
-  } else if move is :finish {
-    @is_finished and @turns == old @turns
   } else {
     @turns.size == old @turns.size + 1 and @is_finished == (@turns.size == 12)
   }
@@ -192,8 +191,7 @@ pub fn Game.play(edit self, move: Move) {
   claim if not old @is_finished {
     match move {
       :polish(chosen) => @turns == old @turns + [some(chosen)]
-      :cool => @turns == old @turns + [none]
-      :finish => @turns == old @turns
+      :rest => @turns == old @turns + [none]
     }
   }
 
@@ -203,13 +201,9 @@ pub fn Game.play(edit self, move: Move) {
       @grips.push(@mirror.polish(chosen, Grip.all[@luck.below(Grip.all.size)]))
       @turns.push(chosen)
     }
-    :cool => {
+    :rest => {
       @mirror.rest()
       @turns.push(none)
-    }
-    :finish => {
-      @is_finished = true
-      return
     }
   }
 
@@ -222,6 +216,15 @@ pub fn Game.play(edit self, move: Move) {
     @last_cold_readings = @mirror.readings()
     @last_cold_turn = @turns.size
   }
+}
+
+pub fn Game.finish(edit self) {
+  claim never panics
+
+  // Finishing ends the game, and changes nothing else.
+  claim @is_finished and identical(self, Game { ..old self, is_finished: @is_finished })
+
+  @is_finished = true
 }
 
 pub fn Game.outcome(self) -> Outcome? {

@@ -8,10 +8,13 @@ pub fn after_turns(number: MirrorNumber, turns: [Stroke?]) -> Game {
   after(number, turns.map(turn => move_for(turn)))
 }
 
-fn Game.final_score(self) -> Score { @outcome()?.score else panic("it isn't finished") }
+pub fn final_outcome(take game: Game) -> Outcome {
+  game.finish()
+  game.outcome() else panic("it isn't finished")
+}
 
 test "the twelfth turn ends the game" {
-  var game = after(1, List.filled(11, Move.cool))
+  var game = after(1, List.filled(11, Move.rest))
   expect game.outcome() is none
   game.play(:polish(:short))
   expect game.outcome() is not none
@@ -33,15 +36,15 @@ test "the mirror stays warm through an evening, and cools overnight" {
 test "one rest doesn't clear the heat of two strokes in the same place" {
   var game = after(1, [:polish(:center_rub), :polish(:center_rub)])
   expect game.mirror.heat == [6, 4, 2, 0, 0, 0, 0]
-  game.play(:cool)
+  game.play(:rest)
   expect game.mirror.heat == [1, 0, 0, 0, 0, 0, 0] and not game.is_cold()
 }
 
 test "the last cold test is dated by the turns that had been used" {
   rub = Move.polish(:center_rub)
   expect after(1, [rub]).last_cold_turn == 0
-  expect after(1, [rub, :cool, rub]).last_cold_turn == 2
-  expect after(1, [rub, rub, :cool]).last_cold_turn == 0
+  expect after(1, [rub, :rest, rub]).last_cold_turn == 2
+  expect after(1, [rub, rub, :rest]).last_cold_turn == 0
   expect after(1, [rub, rub, rub, rub, rub]).last_cold_turn == 4
 }
 
@@ -49,14 +52,14 @@ test "a warm mirror scores the same as it would once cooled" (
   number: MirrorNumber,
   chosen: Stroke,
 ) {
-  expect after(number, [:polish(chosen), :finish]).final_score()
-    == after(number, [:polish(chosen), :cool, :finish]).final_score()
+  expect final_outcome(after(number, [:polish(chosen)])).score
+    == final_outcome(after(number, [:polish(chosen), :rest])).score
 }
 
 test "the outcome accounts for every unit of glass" (number: MirrorNumber, turns: List<Stroke?>) {
-  var game = after_turns(number, turns), expected = Game(number).readings()
-  game.play(:finish)
-  revealed = game.outcome() else panic("it isn't finished")
+  game = after_turns(number, turns)
+  revealed = final_outcome(game)
+  var expected = Game(number).readings()
   expect revealed.starting_profile == expected and revealed.starting_score == shape.score(expected)
   expect game.turns == turns.first_items(12)
 
@@ -95,8 +98,8 @@ fn minus_wear(heights: Rings, chosen: Stroke) -> Rings {
 }
 
 fn best_move(heights: Rings) -> Move {
-  best = Stroke.all.max_by(chosen => shape.score(minus_wear(heights, chosen))) else return :cool
-  if shape.score(minus_wear(heights, best)) > shape.score(heights) { :polish(best) } else { :cool }
+  best = Stroke.all.max_by(chosen => shape.score(minus_wear(heights, chosen))) else return :rest
+  if shape.score(minus_wear(heights, best)) > shape.score(heights) { :polish(best) } else { :rest }
 }
 
 type Player = trusts_every_test | always_waits | keeps_count
@@ -108,7 +111,7 @@ fn average_score(player: Player) -> Int {
     while not game.is_finished {
       if game.is_cold() or player is :trusts_every_test { believed = game.readings() }
       move = if player is :always_waits and not game.is_cold() {
-        Move.cool
+        Move.rest
       } else {
         best_move(believed)
       }
@@ -117,7 +120,7 @@ fn average_score(player: Player) -> Int {
       game.play(move)
     }
 
-    total += game.final_score()
+    total += final_outcome(game).score
   }
 
   total / 100

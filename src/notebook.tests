@@ -4,7 +4,7 @@ test "the notes list this evening's turns" {
   var current = Game(1), frame = Frame.new((22, 5))
   for _ in 0..4 { current.play(:polish(:center_rub)) }
   current.play(:polish(:chordal))
-  current.play(:cool)
+  current.play(:rest)
   draw(edit frame, 0, 0, current.turns, [])
   expect frame.text().lines() == [
     "Tonight's notes",

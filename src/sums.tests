@@ -155,9 +155,7 @@ test "a plan that's played leaves what the paper said, whenever that was read" (
   number: MirrorNumber,
   moves: Moves,
 ) {
-  var ended = game.after_turns(number, moves)
-  ended.play(:finish)
-  profile = ended.outcome()?.profile else panic("it isn't finished")
+  profile = game.final_outcome(game.after_turns(number, moves)).profile
   for used in 0..=moves.size {
     sums = sums_of(game.after_turns(number, moves[..used]), moves[used..])
     if sums.range is some(range) {
@@ -173,9 +171,7 @@ test "a plan that's played leaves what the paper said, whenever that was read" (
 fn expect_real_ends(sums: Sums, when_cold: Game, moves: [Stroke?]) {
   var peaks = List<Int>()
   for played in game.after_any_luck(when_cold, moves) {
-    var ended = copy played
-    ended.play(:finish)
-    peaks.push(ended.outcome()?.profile.max() else panic("it isn't finished"))
+    peaks.push(game.final_outcome(played).profile.max() else panic("no rings"))
   }
 
   expect peaks.min() == (sums.range?.least else sums.peak_to_valley)

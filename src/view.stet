@@ -219,7 +219,7 @@ fn finish_dialog(edit app: App) {
 
     ui.text(settling_for(app.game, app.penciled))
     if ui.is_pressed(:char('y'), help: "finish") {
-      app.game.play(:finish)
+      app.game.finish()
       app.dialog = none
     }
 
@@ -258,7 +258,7 @@ pub fn is_borne_out(take current: Game) -> ProofOnly<Bool> {
   claim result
 
   told = known_peak_to_valley(current)
-  current.play(:finish)
+  current.finish()
   outcome = current.outcome() else return proof_only(false)
   proof_only(if told is some(units) { units == shape.spread(outcome.profile) } else { true })
 }
