@@ -1,6 +1,6 @@
 import ./game { MirrorNumber }
 import ./paper
-import ./player { Turns, keys_for, pick_keys, screen_after }
+import ./player { MoveKeys, keys_for, pick_keys, screen_after }
 import ./screen_text { dialog_on, figures, largest }
 
 const finish_title = "Declare the mirror finished?"
@@ -53,8 +53,8 @@ test "the finishing dialog gives no figure for a warm mirror, whose test would b
 
 test "the finishing dialog agrees with the heading, the plan and the star party" (
   number: MirrorNumber,
-  turns: Turns,
-  wanted: Turns,
+  turns: MoveKeys,
+  wanted: MoveKeys,
 ) {
   for used in 0..=turns.size {
     keys = "{keys_for(turns[..used])}p{keys_for(wanted)}\x1b"
@@ -82,8 +82,8 @@ test "a plan is kept if I back out, and isn't played if I finish" {
 
 test "being asked about finishing is free, whatever keys are pressed before I back out" (
   number: MirrorNumber,
-  turns: Turns,
-  wanted: Turns,
+  turns: MoveKeys,
+  wanted: MoveKeys,
   choices: List<u8>,
 ) {
   fumbles = pick_keys("1234567cpx\x7f\rfr?", choices.first_items(20))

@@ -16,10 +16,6 @@ pub type MirrorNumber = u32
 // What the player does with a turn.
 pub type Move = polish(Stroke) | rest
 
-pub fn move_for(turn: Stroke?) -> Move {
-  if turn is some(chosen) { :polish(chosen) } else { :rest }
-}
-
 // All that a hand on the glass can tell, from the weakest heat mark to the strongest.
 pub type Warmth = cold | warm | hot
 
@@ -37,8 +33,8 @@ pub data Outcome {
 
 pub type Game {
   pub readonly number: MirrorNumber,
-  // One for each turn that's been used. It's none if the mirror was left to cool.
-  pub readonly turns: List<Stroke?> = [],
+  // One for each turn that's been used.
+  pub readonly turns: List<Move> = [],
   pub readonly is_finished: Bool = false,
   pub readonly last_cold_readings: Rings,
   // How many turns had been used when those readings were taken.
@@ -188,25 +184,15 @@ pub fn Game.play(edit self, move: Move) {
   }
 
   // The notes record the move that was made, and keep the earlier ones.
-  claim if not old @is_finished {
-    match move {
-      :polish(chosen) => @turns == old @turns + [some(chosen)]
-      :rest => @turns == old @turns + [none]
-    }
-  }
+  claim if not old @is_finished { @turns == old @turns + [move] }
 
   if @is_finished { return }
   match move {
-    :polish(chosen) => {
-      @grips.push(@mirror.polish(chosen, Grip.all[@luck.below(Grip.all.size)]))
-      @turns.push(chosen)
-    }
-    :rest => {
-      @mirror.rest()
-      @turns.push(none)
-    }
+    :polish(chosen) => @grips.push(@mirror.polish(chosen, Grip.all[@luck.below(Grip.all.size)]))
+    :rest => @mirror.rest()
   }
 
+  @turns.push(move)
   @is_finished = @turns.size == turn_count
   if @turns.size % turns_per_evening == 0 { @mirror.rest_overnight() }
 

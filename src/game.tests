@@ -1,11 +1,22 @@
-fn after(number: MirrorNumber, moves: [Move]) -> Game {
+// The keys that make a move. Tests generate these, and not Moves, since every other Move would be a
+// rest, and heat would seldom build up.
+pub table MoveKey | char: Char | move: Move {
+  one             | '1'        | :polish(:center_rub)
+  two             | '2'        | :polish(:tight_circles)
+  three           | '3'        | :polish(:wide_circles)
+  four            | '4'        | :polish(:chordal)
+  five            | '5'        | :polish(:rim_pass)
+  six             | '6'        | :polish(:long_w)
+  seven           | '7'        | :polish(:short)
+  c               | 'c'        | :rest
+}
+
+pub fn moves_for(keys: [MoveKey]) -> List<Move> { keys.map(key => key.move) }
+
+pub fn after(number: MirrorNumber, moves: [Move]) -> Game {
   var game = Game(number)
   for move in moves { game.play(move) }
   game
-}
-
-pub fn after_turns(number: MirrorNumber, turns: [Stroke?]) -> Game {
-  after(number, turns.map(turn => move_for(turn)))
 }
 
 pub fn final_outcome(take game: Game) -> Outcome {
@@ -56,14 +67,15 @@ test "a warm mirror scores the same as it would once cooled" (
     == final_outcome(after(number, [:polish(chosen), :rest])).score
 }
 
-test "the outcome accounts for every unit of glass" (number: MirrorNumber, turns: List<Stroke?>) {
-  game = after_turns(number, turns)
+test "the outcome accounts for every unit of glass" (number: MirrorNumber, keys: List<MoveKey>) {
+  moves = moves_for(keys)
+  game = after(number, moves)
   revealed = final_outcome(game)
   var expected = Game(number).readings()
   expect revealed.starting_profile == expected and revealed.starting_score == shape.score(expected)
-  expect game.turns == turns.first_items(12)
+  expect game.turns == moves.first_items(12)
 
-  strokes = game.turns.filter_map(turn => turn)
+  strokes = game.turns.filter_map(move => if move is :polish(chosen) { some(chosen) } else { none })
   expect revealed.grips.size == strokes.size
   for index, chosen in strokes {
     for ring, units in chosen.cut(revealed.grips[index]) { expected[ring] -= units }
@@ -182,7 +194,7 @@ pub fn reheated(original: Game, number: MirrorNumber) -> Game {
 }
 
 // Returns a game for each mirror that these moves could leave, whatever the luck.
-pub fn after_any_luck(start: Game, moves: [Stroke?]) -> List<Game> {
+pub fn after_any_luck(start: Game, moves: [Move]) -> List<Game> {
   lucks = Grip.all.map(grip => luck_for(grip))
   var games: List<Game> = [start]
   for move in moves {
@@ -190,7 +202,7 @@ pub fn after_any_luck(start: Game, moves: [Stroke?]) -> List<Game> {
     for before in games {
       for luck in lucks {
         var game = Game { ..before, luck }
-        game.play(move_for(move))
+        game.play(move)
         next[(game.mirror.surface, game.mirror.heat)] = game
       }
     }

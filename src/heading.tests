@@ -1,5 +1,5 @@
 import ./game { MirrorNumber }
-import ./player { Turns, keys_for, screen_after }
+import ./player { MoveKeys, keys_for, screen_after }
 
 test "the evenings run out" {
   expect screen_after("cccc").contains("Evening 2 of 3, 8 turns left")
@@ -12,7 +12,7 @@ test "the evenings run out" {
 // mirror, which has nothing to hide.
 test "the heading has the mirror's number and the time, and nothing more" (
   number: MirrorNumber,
-  turns: Turns,
+  turns: MoveKeys,
 ) {
   for used in 0..=turns.size {
     top_line = screen_after(keys_for(turns[..used]), number).lines()[0].words().list().join(" ")

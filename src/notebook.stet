@@ -2,9 +2,8 @@
 // know, so it gives nothing away.
 import extra/tui { Frame, Style }
 import ./chart { faint }
-import ./game { evening_count, turn_count, turns_per_evening }
+import ./game { Move, evening_count, turn_count, turns_per_evening }
 import ./shape { Rings }
-import ./stroke { Stroke }
 
 const first_hour = 7
 
@@ -16,8 +15,8 @@ fn draw_turn(
   column: Int,
   row: Int,
   turn: Size,
-  turns: [Stroke?],
-  penciled: [Stroke?],
+  turns: [Move],
+  penciled: [Move],
 ) {
   frame.put(column, row, "{first_hour + turn % turns_per_evening} pm".pad_start(5), faint)
   if turn < turns.size {
@@ -27,10 +26,15 @@ fn draw_turn(
   }
 }
 
-fn title(move: Stroke?) -> Str { move?.title else "Let it cool" }
+fn title(move: Move) -> Str {
+  match move {
+    :polish(chosen) => chosen.title
+    :rest => "Let it cool"
+  }
+}
 
 // Lists this evening's turns, so that the strokes since the last cold test can be counted.
-pub fn draw(edit frame: Frame, column: Int, top: Int, turns: [Stroke?], penciled: [Stroke?]) {
+pub fn draw(edit frame: Frame, column: Int, top: Int, turns: [Move], penciled: [Move]) {
   frame.put(column, top, "Tonight's notes", Style { underline: true })
   first_turn = turns.size / turns_per_evening * turns_per_evening
   for hour in 0..turns_per_evening {
@@ -53,8 +57,8 @@ pub fn draw(edit frame: Frame, column: Int, top: Int, turns: [Stroke?], penciled
 pub fn draw_evenings(
   edit frame: Frame,
   column: Int,
-  turns: [Stroke?],
-  penciled: [Stroke?],
+  turns: [Move],
+  penciled: [Move],
   is_gamble: [Bool],
 ) {
   rows_per_evening = turns_per_evening + 2

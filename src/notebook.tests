@@ -1,11 +1,7 @@
-import ./game { Game }
-
 test "the notes list this evening's turns" {
-  var current = Game(1), frame = Frame.new((22, 5))
-  for _ in 0..4 { current.play(:polish(:center_rub)) }
-  current.play(:polish(:chordal))
-  current.play(:rest)
-  draw(edit frame, 0, 0, current.turns, [])
+  var frame = Frame.new((22, 5))
+  first_evening = List.filled(4, Move.polish(:center_rub))
+  draw(edit frame, 0, 0, game.after(1, first_evening + [:polish(:chordal), :rest]).turns, [])
   expect frame.text().lines() == [
     "Tonight's notes",
     " 7 pm  Chordal stroke",
@@ -17,7 +13,8 @@ test "the notes list this evening's turns" {
 
 test "the notes show this evening's penciled moves, and whose turn it is" {
   var frame = Frame.new((24, 6))
-  draw(edit frame, 2, 0, [:center_rub, none], [:chordal, none, :rim_pass])
+  penciled: List<Move> = [:polish(:chordal), :rest, :polish(:rim_pass)]
+  draw(edit frame, 2, 0, [:polish(:center_rub), :rest], penciled)
   expect frame.text().lines() == [
     "  Tonight's notes",
     "   7 pm  Center rub",

@@ -2,17 +2,16 @@
 // for a test.
 import extra/tui { Frame, Style }
 import ./chart { faint }
-import ./game { Game }
+import ./game { Game, Move }
 import ./notebook { pencil }
 import ./shape { ring_count }
-import ./stroke { Stroke }
 import ./sums { Sums }
 import ./workshop
 
 // This is a column left of the workshop's notes, to leave room for the gambles' marks.
 const turns_column = chart.side_column - 1
 
-pub fn draw(edit frame: Frame, current: Game, penciled: [Stroke?]) {
+pub fn draw(edit frame: Frame, current: Game, penciled: [Move]) {
   claim chart.draw_bars called
   claim before chart.draw_bars(_, _, heights, _) {
     heights
@@ -50,7 +49,7 @@ fn peak_to_valley(worked: Sums) -> Text {
 
 // The paper knows no more than the player does. Nothing calls this, since it's only here to be
 // proved.
-pub fn knows_no_more(a: Game, b: Game, penciled: [Stroke?], background: Frame) -> ProofOnly<Bool> {
+pub fn knows_no_more(a: Game, b: Game, penciled: [Move], background: Frame) -> ProofOnly<Bool> {
   proved require a.turns == b.turns and a.last_cold_turn == b.last_cold_turn
   proved require a.last_cold_readings == b.last_cold_readings
 

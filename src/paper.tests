@@ -1,6 +1,6 @@
 import ./dots
 import ./game { MirrorNumber }
-import ./player { FourDigits, Turns, appearance, keys_for, pick_keys, run, screen_after }
+import ./player { FourDigits, MoveKeys, appearance, keys_for, pick_keys, run, screen_after }
 import ./screen_text { bars_area, crop, figures, heights, screen_with }
 import ./view { App, resume }
 
@@ -100,18 +100,23 @@ test "the chart holds a plan that digs a deep hole, and the mirror is none the w
   expect screen_after(nine_gambles + "\x1bfy" + each("p", "\r")) == party
 }
 
+fn title_of(move: Move) -> Str {
+  if move is :polish(chosen) { chosen.title } else { "Let it cool" }
+}
+
 test "the plan's turns, figures and chart are those of the game and its sums" (
   number: MirrorNumber,
-  turns: Turns,
-  wanted: Turns,
+  turns: MoveKeys,
+  wanted: MoveKeys,
 ) {
-  current = game.after_turns(number, turns)
-  penciled = wanted.first_items(12 - turns.size)
-  worked = sums.work_out(turns, current.last_cold_turn, current.last_cold_readings, penciled)
+  current = game.after(number, game.moves_for(turns))
+  penciled = game.moves_for(wanted.first_items(12 - turns.size))
+  worked =
+    sums.work_out(current.turns, current.last_cold_turn, current.last_cold_readings, penciled)
   screen = screen_after(keys_for(turns) + "p" + keys_for(wanted), number)
 
-  var moves = turns.map(turn => Text(turn?.title else "Let it cool"))
-  moves.append(penciled.map(turn => "({turn?.title else "Let it cool"})"))
+  var moves = current.turns.map(move => Text(title_of(move)))
+  moves.append(penciled.map(move => "({title_of(move)})"))
   moves.grow_to(12, "free")
   for turn, marked in worked.is_gamble {
     if marked { moves[turn].add(" *") }
@@ -138,11 +143,11 @@ test "the plan's turns, figures and chart are those of the game and its sums" (
 test "the plan doesn't tell apart two games that differ in all that it may not use" (
   number: FourDigits,
   other_number: FourDigits,
-  turns: Turns,
-  penciled: Turns,
+  turns: MoveKeys,
+  penciled: MoveKeys,
 ) {
   for count in 0..=turns.size {
-    current = game.after_turns(number, turns[..count])
+    current = game.after(number, game.moves_for(turns[..count]))
     keys = "p" + keys_for(penciled)
     expect appearance(keys, current) == appearance(keys, game.reheated(current, other_number))
   }
@@ -183,8 +188,8 @@ test "Backspace rubs out on a terminal that sends it as Ctrl-H" {
 
 test "both kinds of Backspace act alike, on every screen" (
   number: MirrorNumber,
-  turns: Turns,
-  wanted: Turns,
+  turns: MoveKeys,
+  wanted: MoveKeys,
 ) {
   for place in ["", "p", "p?", "pf", "pfy"] {
     keys = "{keys_for(turns)}p{keys_for(wanted)}{place}"
@@ -196,7 +201,7 @@ test "both kinds of Backspace act alike, on every screen" (
 
 test "nothing done on paper changes the game" (
   number: MirrorNumber,
-  turns: Turns,
+  turns: MoveKeys,
   choices: List<u8>,
 ) {
   scribbles = pick_keys("1234567cx\x7f\rfynr?", choices.first_items(40))

@@ -2,8 +2,7 @@
 // Enter, and \x7f and \x08 are Backspace.
 import extra/term_ui as ui
 import extra/tui { Frame, Style }
-import ./game { Game, MirrorNumber }
-import ./stroke { Stroke }
+import ./game { Game, MirrorNumber, MoveKey }
 import ./view { App }
 
 pub type Run { pub readonly app: App, pub readonly frame: Frame, session: ui.Session }
@@ -48,10 +47,10 @@ pub fn appearance(keys: Str, current: Game) -> List<List<(Text, Style)>> {
   )
 }
 
-// Turns that leave the game unfinished. None is a rest.
-pub type Turns = List<Stroke?> where it.size < game.turn_count
+// The keys for a run of moves that's too short to finish the game.
+pub type MoveKeys = List<MoveKey> where it.size < game.turn_count
 
-pub fn keys_for(turns: Turns) -> Text { turns.map(turn => "{turn?.key else 'c'}").join("") }
+pub fn keys_for(moves: MoveKeys) -> Text { moves.map(key => "{key.char}").join("") }
 
 // Picks one of `keys` for each generated choice.
 pub fn pick_keys(keys: Str, choices: [u8]) -> Text {

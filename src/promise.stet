@@ -1,10 +1,10 @@
 // The proof that the paper keeps its word. Nothing calls this module, since it's only here to be
 // proved.
 import ./gamble
-import ./game { Game, MirrorNumber }
+import ./game { Game, MirrorNumber, Move }
 import ./mirror { Mirror }
 import ./shape { Rings, ring_count }
-import ./stroke { Grip, Stroke }
+import ./stroke { Grip }
 import ./sums { Sums }
 
 // Whether the mirror is as the paper said that it would be.
@@ -17,11 +17,7 @@ spec fn bears_out(heights: Rings, worked: Sums) -> Bool {
 }
 
 // Plays `played` on any mirror, reads the plan with `penciled` in it, and then plays those too.
-pub fn keeps_its_word(
-  number: MirrorNumber,
-  played: [Stroke?],
-  penciled: [Stroke?],
-) -> ProofOnly<Bool> {
+pub fn keeps_its_word(number: MirrorNumber, played: [Move], penciled: [Move]) -> ProofOnly<Bool> {
   proved require played.size + penciled.size <= 12
 
   claim result
@@ -49,8 +45,8 @@ pub fn keeps_its_word(
     invariant if turn <= played.size { identical(when_read, current) }
 
     spec before = game.true_mirror(current)
-    current.play(game.move_for(move))
-    spec grip = if move is none or before.is_cold() {
+    current.play(move)
+    spec grip = if move is :rest or before.is_cold() {
       Grip.steady
     } else {
       game.latest_grip(current)
@@ -86,7 +82,7 @@ pub fn keeps_its_word(
 // Whether the paper allows for this mirror, once `turn` of the moves have been played.
 spec fn is_accounted_for(
   glass: Mirror,
-  moves: [Stroke?],
+  moves: [Move],
   cold_turn: Int,
   cold_readings: Rings,
   turn: Int,
@@ -106,7 +102,7 @@ spec fn is_accounted_for(
 // Whether the last cold test could lead to each peak to valley that this mirror still can.
 spec fn is_foreseen(
   glass: Mirror,
-  moves: [Stroke?],
+  moves: [Move],
   cold_turn: Int,
   cold_readings: Rings,
   turn: Int,
@@ -118,7 +114,7 @@ spec fn is_foreseen(
   }
 }
 
-proof fn starts_afresh(glass: Mirror, moves: [Stroke?], readings: Rings, turn: Int) {
+proof fn starts_afresh(glass: Mirror, moves: [Move], readings: Rings, turn: Int) {
   require 0 <= turn <= moves.size
     and glass.is_cold()
     and shape.is_same_shape(readings, glass.surface)
@@ -132,7 +128,7 @@ proof fn starts_afresh(glass: Mirror, moves: [Stroke?], readings: Rings, turn: I
 proof fn follows_turn(
   before: Mirror,
   after: Mirror,
-  moves: [Stroke?],
+  moves: [Move],
   cold_turn: Int,
   cold_readings: Rings,
   turn: Int,
@@ -159,7 +155,7 @@ proof fn follows_turn(
 
 proof fn ends_as_said(
   glass: Mirror,
-  moves: [Stroke?],
+  moves: [Move],
   cold_turn: Int,
   cold_readings: Rings,
   worked: Sums,

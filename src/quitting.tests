@@ -1,5 +1,5 @@
 import ./game { MirrorNumber }
-import ./player { Turns, keys_for, pick_keys, run, screen_after }
+import ./player { MoveKeys, keys_for, pick_keys, run, screen_after }
 import ./screen_text { dialog_on, figures }
 import ./view { App }
 
@@ -65,8 +65,8 @@ test "whatever keys are pressed, a game or a plan is only lost by y when I'm ask
 
 test "being asked about quitting is free, whatever keys are pressed before I back out" (
   number: MirrorNumber,
-  turns: Turns,
-  wanted: Turns,
+  turns: MoveKeys,
+  wanted: MoveKeys,
   choices: List<u8>,
 ) {
   fumbles = pick_keys("1234567cpx\x7f\x08\rfr?q", choices.first_items(20))

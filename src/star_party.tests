@@ -1,5 +1,5 @@
 import ./game { MirrorNumber }
-import ./player { Turns, keys_for, screen_after }
+import ./player { MoveKeys, keys_for, screen_after }
 import ./screen_text {
   bands_area, crop, expect_bars_and_bands, figures, heights, largest, screen_with,
 }
@@ -52,7 +52,7 @@ const eyepiece_area = dots.Area { column: 1, row: 13, columns: 40, rows: 10 }
 
 test "the star party's pictures and scores are those of its two rows of figures" (
   number: MirrorNumber,
-  turns: Turns,
+  turns: MoveKeys,
 ) {
   screen = screen_after(keys_for(turns) + "fy", number)
   profile = heights(screen, "True height")
@@ -89,7 +89,7 @@ test "the star party gives the peak to valley, whether it got better, got worse 
 
 test "the star party's peaks to valley are the largest figures of its two rows" (
   number: MirrorNumber,
-  turns: Turns,
+  turns: MoveKeys,
 ) {
   for ending in ["fy", "5".repeat(12)] {
     party = screen_after(keys_for(turns) + ending, number)

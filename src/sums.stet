@@ -1,9 +1,9 @@
 // The sums that the plan does for the player. They're worked out from what the player has been
 // shown, and never from the mirror, so they give nothing away.
 import ./gamble
+import ./game { Move }
 import ./mirror { Mirror }
 import ./shape { Rings, ring_count }
-import ./stroke { Stroke }
 
 pub data Sums {
   // The last cold test, less the listed wear of the strokes played since.
@@ -17,14 +17,8 @@ pub data Sums {
   range: gamble.Range?,
 }
 
-// `turns` and `penciled` have a stroke for each turn, or none for a rest. The last cold test gave
-// `cold_readings`, when `cold_turn` turns had been used.
-pub fn work_out(
-  turns: [Stroke?],
-  cold_turn: Size,
-  cold_readings: Rings,
-  penciled: [Stroke?],
-) -> Sums {
+// The last cold test gave `cold_readings`, when `cold_turn` turns had been used.
+pub fn work_out(turns: [Move], cold_turn: Size, cold_readings: Rings, penciled: [Move]) -> Sums {
   require cold_turn <= turns.size
 
   spec moves = turns + penciled
@@ -51,21 +45,23 @@ pub fn work_out(
 }
 
 // The listed wear of these moves on one ring.
-pub spec fn listed(moves: [Stroke?], ring: Int) -> Int {
-  moves.sum(move => if move is some(chosen) { chosen.wear.get(ring) else 0 } else { 0 })
+pub spec fn listed(moves: [Move], ring: Int) -> Int {
+  moves.sum(move => if move is :polish(chosen) { chosen.wear.get(ring) else 0 } else { 0 })
 }
 
 // Whether `left` is `heights` less the listed wear of these moves, counting from the lowest ring.
-pub spec fn is_less_wear(left: Rings, heights: Rings, moves: [Stroke?]) -> Bool {
+pub spec fn is_less_wear(left: Rings, heights: Rings, moves: [Move]) -> Bool {
   shape.counts_from_lowest(left) and every ring in 0..ring_count {
     left[ring] - left[0] == heights[ring] - listed(moves, ring) - (heights[0] - listed(moves, 0))
   }
 }
 
-fn less_wear(heights: Rings, moves: [Stroke?]) -> Rings {
+fn less_wear(heights: Rings, moves: [Move]) -> Rings {
   claim is_less_wear(result, heights, moves)
 
   shape.above_lowest(shape.by_ring(ring => heights[ring] - moves.sum(move => wear(move)[ring])))
 }
 
-fn wear(move: Stroke?) -> Rings { move?.wear else [0; ring_count] }
+fn wear(move: Move) -> Rings {
+  if move is :polish(chosen) { chosen.wear } else { [0; ring_count] }
+}

@@ -1,18 +1,18 @@
-import ./game { Game, MirrorNumber }
-import ./mirror { Mirror }
-import ./stroke { Grip }
+import ./game { Game, MirrorNumber, MoveKey }
+import ./stroke { Grip, Stroke }
 
 // Reads moves as they're typed, where c is a rest.
-fn typed(keys: Str) -> List<Stroke?> {
-  keys.char_list().map(key => Stroke.all.first_where(offered => offered.key == key))
+fn typed(keys: Str) -> List<Move> {
+  keys.char_list()
+    .map(char => MoveKey.all.first_where(key => key.char == char)?.move else panic("not a move"))
 }
 
-fn sums_of(current: Game, penciled: [Stroke?]) -> Sums {
+fn sums_of(current: Game, penciled: [Move]) -> Sums {
   work_out(current.turns, current.last_cold_turn, current.last_cold_readings, penciled)
 }
 
 fn sums_after(played: Str, penciled: Str, number: MirrorNumber = 1) -> Sums {
-  sums_of(game.after_turns(number, typed(played)), typed(penciled))
+  sums_of(game.after(number, typed(played)), typed(penciled))
 }
 
 test "penciled strokes come off what the plan would leave, and not off the count" {
@@ -62,10 +62,10 @@ test "a played stroke is marked as a penciled one is, whatever the heat turned o
 // The model below follows "Planning on paper" in README.md, and tries every way that the strokes
 // could cut.
 
-fn model_marks(moves: [Stroke?], cold_turn: Int) -> List<Int> {
+fn model_marks(moves: [Move], cold_turn: Int) -> List<Int> {
   var marked = List<Int>(), ways: List<Mirror> = [Mirror([0; 7])]
   for turn in cold_turn..moves.size {
-    if moves[turn] is some(chosen) {
+    if moves[turn] is :polish(chosen) {
       if ways.any(way => not way.is_cold()) { marked.push(turn + 1) }
       ways = ways.flat_map(way => Grip.all.map(grip => polished(way, chosen, grip)))
     } else {
@@ -84,10 +84,10 @@ fn polished(take glass: Mirror, chosen: Stroke, grip: Grip) -> Mirror {
 }
 
 // Returns the shape that the moves would leave if they all cut steadily.
-fn model_as_listed(start: Rings, moves: [Stroke?]) -> Rings {
+fn model_as_listed(start: Rings, moves: [Move]) -> Rings {
   var heights = start
   for move in moves {
-    chosen = move else continue
+    :polish(chosen) = move else continue
     heights = shape.by_ring(ring => heights[ring] - chosen.cut(:steady)[ring])
   }
 
@@ -95,10 +95,10 @@ fn model_as_listed(start: Rings, moves: [Stroke?]) -> Rings {
 }
 
 // Returns the peak to valley of each way that the moves could go.
-fn model_peaks(start: Rings, moves: [Stroke?], cold_turn: Int) -> List<Int> {
+fn model_peaks(start: Rings, moves: [Move], cold_turn: Int) -> List<Int> {
   var ways: List<Mirror> = [Mirror(start)]
   for turn in cold_turn..moves.size {
-    if moves[turn] is some(chosen) {
+    if moves[turn] is :polish(chosen) {
       ways = ways.flat_map(way => {
         grips = Grip.all.filter(grip => grip is :steady or not way.is_cold())
         grips.map(grip => polished(way, chosen, grip))
@@ -113,7 +113,7 @@ fn model_peaks(start: Rings, moves: [Stroke?], cold_turn: Int) -> List<Int> {
   ways.filter_map(way => shape.above_lowest(way.surface).max())
 }
 
-fn every_evening() -> List<List<Stroke?>> {
+fn every_evening() -> List<List<Move>> {
   keys = "1234567c".char_list()
   List.filled_by(
     4096,
@@ -127,15 +127,16 @@ test "in every evening that could be planned, just the strokes that could be war
   }
 }
 
-type Moves = List<Stroke?> where it.size <= game.turn_count
+type Plan = List<MoveKey> where it.size <= game.turn_count
 
 test "the sums agree with the model, however much of a plan has been played" (
   number: MirrorNumber,
-  moves: Moves,
+  plan: Plan,
 ) {
+  moves = game.moves_for(plan)
   var cold_turn = 0, cold_readings = Game(number).readings()
   for used in 0..=moves.size {
-    current = game.after_turns(number, moves[..used])
+    current = game.after(number, moves[..used])
     if current.is_cold() { (cold_turn, cold_readings) = (used, current.readings()) }
 
     sums = sums_of(current, moves[used..])
@@ -153,11 +154,12 @@ test "the sums agree with the model, however much of a plan has been played" (
 
 test "a plan that's played leaves what the paper said, whenever that was read" (
   number: MirrorNumber,
-  moves: Moves,
+  plan: Plan,
 ) {
-  profile = game.final_outcome(game.after_turns(number, moves)).profile
+  moves = game.moves_for(plan)
+  profile = game.final_outcome(game.after(number, moves)).profile
   for used in 0..=moves.size {
-    sums = sums_of(game.after_turns(number, moves[..used]), moves[used..])
+    sums = sums_of(game.after(number, moves[..used]), moves[used..])
     if sums.range is some(range) {
       expect range.least <= shape.peak_to_valley(profile) <= range.greatest
     } else {
@@ -168,7 +170,7 @@ test "a plan that's played leaves what the paper said, whenever that was read" (
 
 // Plays the real game on from a cold test with every luck, and expects the plan's range to be that
 // of the star parties.
-fn expect_real_ends(sums: Sums, when_cold: Game, moves: [Stroke?]) {
+fn expect_real_ends(sums: Sums, when_cold: Game, moves: [Move]) {
   var peaks = List<Int>()
   for played in game.after_any_luck(when_cold, moves) {
     peaks.push(game.final_outcome(played).profile.max() else panic("no rings"))
@@ -185,11 +187,12 @@ test "some luck gives each end of the range, in every evening that could be plan
 
 test "some luck gives each end of the range, however much of a plan has been played" (
   number: MirrorNumber,
-  moves: Moves,
+  plan: Plan,
 ) {
+  moves = game.moves_for(plan)
   var when_cold = Game(number)
   for used in 0..=moves.size {
-    current = game.after_turns(number, moves[..used])
+    current = game.after(number, moves[..used])
     if current.is_cold() { when_cold = current }
     expect_real_ends(sums_of(current, moves[used..]), when_cold, moves[when_cold.turns.size..])
   }

@@ -2,7 +2,7 @@
 import extra/term_ui as ui
 import extra/tui { Style }
 import ./chart { faint }
-import ./game { Game, MirrorNumber }
+import ./game { Game, MirrorNumber, Move }
 import ./paper
 import ./shape
 import ./star_party
@@ -24,32 +24,32 @@ type Dialog = help | confirm_finish | confirm_quit
 
 pub type App {
   pub readonly game: Game,
-  // The moves for this turn and those after it, with no gaps. None is a rest.
-  pub readonly penciled: List<Stroke?> = [],
+  // The moves for this turn and those after it, with no gaps.
+  pub readonly penciled: List<Move> = [],
   is_planning: Bool = false,
   dialog: Dialog? = none,
 }
 
 pub fn App.new(number: MirrorNumber) -> App { App { game: Game(number) } }
 
-fn App.pencil(edit self, turn: Stroke?) {
+fn App.pencil(edit self, move: Move) {
   claim if (old @game).turns.size + (old @penciled).size < 12 {
-    @penciled == old @penciled + [turn]
+    @penciled == old @penciled + [move]
   } else {
     @penciled == old @penciled
   }
 
-  if @game.turns.size + @penciled.size < game.turn_count { @penciled.push(turn) }
+  if @game.turns.size + @penciled.size < game.turn_count { @penciled.push(move) }
 }
 
 // Whatever is played uses up the turn's penciled move, so that the others stay at their hours.
-fn App.take_turn(edit self, turn: Stroke?) {
+fn App.take_turn(edit self, move: Move) {
   claim if not (old @game).is_finished {
-    @game.turns == (old @game).turns + [turn]
+    @game.turns == (old @game).turns + [move]
       and @penciled == (old @penciled)[min(1, (old @penciled).size)..]
   }
 
-  @game.play(game.move_for(turn))
+  @game.play(move)
   if not @penciled.is_empty() { _ = @penciled.remove(0) }
 }
 
@@ -142,10 +142,10 @@ fn turns_left(turns_used: Size) -> Text {
 
 fn workshop_keys(edit app: App) {
   for offered in Stroke.all {
-    if ui.is_pressed(:char(offered.key)) { app.take_turn(offered) }
+    if ui.is_pressed(:char(offered.key)) { app.take_turn(:polish(offered)) }
   }
 
-  if ui.is_pressed(:char('c'), help: "let it cool") { app.take_turn(none) }
+  if ui.is_pressed(:char('c'), help: "let it cool") { app.take_turn(:rest) }
   if ui.is_pressed(:char('p'), help: "plan") { app.is_planning = true }
   if app.penciled.first() is some(next) and ui.is_pressed(:enter, help: "play as penciled") {
     app.take_turn(next)
@@ -157,10 +157,10 @@ fn workshop_keys(edit app: App) {
 
 fn paper_keys(edit app: App) {
   for offered in Stroke.all {
-    if ui.is_pressed(:char(offered.key)) { app.pencil(offered) }
+    if ui.is_pressed(:char(offered.key)) { app.pencil(:polish(offered)) }
   }
 
-  if ui.is_pressed(:char('c'), help: "pencil a rest") { app.pencil(none) }
+  if ui.is_pressed(:char('c'), help: "pencil a rest") { app.pencil(:rest) }
 
   // Some terminals send Backspace as Ctrl-H.
   if ui.is_pressed(:backspace, help: "rub out") or ui.is_pressed(:char('h'), mods: :ctrl) {
@@ -233,7 +233,7 @@ fn finish_dialog(edit app: App) {
 }
 
 // What the player would be left with, and would give up, by finishing now.
-fn settling_for(current: Game, penciled: [Stroke?]) -> Text {
+fn settling_for(current: Game, penciled: [Move]) -> Text {
   figure = if known_peak_to_valley(current) is some(units) { "{units}" } else { "unknown" }
   var lines = "Peak to valley {figure}, with {turns_left(current.turns.size)}."
   if not penciled.is_empty() {
@@ -264,7 +264,7 @@ pub fn is_borne_out(take current: Game) -> ProofOnly<Bool> {
 }
 
 // The dialog says no more than a test would.
-pub fn tells_no_more(a: Game, b: Game, penciled: [Stroke?]) -> ProofOnly<Bool> {
+pub fn tells_no_more(a: Game, b: Game, penciled: [Move]) -> ProofOnly<Bool> {
   proved require game.look_alike(a, b)
 
   claim result

@@ -1,6 +1,6 @@
 // Tests that span the screens. Each screen and dialog has its own file for the rest.
 import extra/tui { Frame }
-import ./player { FourDigits, Turns, appearance, keys_for, pick_keys, run, screen_after }
+import ./player { FourDigits, MoveKeys, appearance, keys_for, pick_keys, run, screen_after }
 import ./screen_text { heights }
 
 // Returns the app for a game that's under way, with nothing penciled.
@@ -78,10 +78,10 @@ test "whatever keys are pressed, the score shows just when the game is over" (
 test "until the end, no screen or dialog tells apart two mirrors that test alike" (
   number: FourDigits,
   other_number: FourDigits,
-  turns: Turns,
+  turns: MoveKeys,
 ) {
   for count in 0..=turns.size {
-    current = game.after_turns(number, turns[..count])
+    current = game.after(number, game.moves_for(turns[..count]))
     for keys in ["", "f", "?", "p1cp"] {
       expect appearance(keys, current) == appearance(keys, game.disguised(current, other_number))
     }
@@ -89,7 +89,7 @@ test "until the end, no screen or dialog tells apart two mirrors that test alike
 }
 
 test "two warm mirrors can look the same, and yet end with different profiles" {
-  current = game.after_turns(1000, [:long_w, :short])
+  current = game.after(1000, [:polish(:long_w), :polish(:short)])
   other = game.disguised(current, 2000)
   expect appearance("", current) == appearance("", other)
   expect heights(run("fy", resume(current)).screen(), "True height")
@@ -130,7 +130,7 @@ fn unfair_promises(screen: Str) -> List<Text> {
 
 test "no screen or dialog promises which way a figure errs, except beside a cooler ring's" (
   number: MirrorNumber,
-  turns: Turns,
+  turns: MoveKeys,
 ) {
   for used in 0..=turns.size {
     screens = ["", "?", "f", "fy", "p11", "p11p"].map(

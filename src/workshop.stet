@@ -1,7 +1,7 @@
 // The screen between turns: the latest test, and the strokes to choose from.
 import extra/tui { Frame, Style }
 import ./chart { faint }
-import ./game { Game, Warmth }
+import ./game { Game, Move, Warmth }
 import ./notebook
 import ./ronchi
 import ./shape { Rings, ring_count }
@@ -17,7 +17,7 @@ table warmth_look(warmth: Warmth) -> (Str, Style) {
   :hot  => ("~~~", Style { color: :red })
 }
 
-pub fn draw(edit frame: Frame, current: Game, penciled: [Stroke?]) {
+pub fn draw(edit frame: Frame, current: Game, penciled: [Move]) {
   // Both pictures are of the latest test, so a warm one misleads in them too.
   claim chart.draw_bars called and ronchi.draw called
   claim before chart.draw_bars(_, _, heights, _) { heights == current.readings() }
@@ -84,7 +84,7 @@ pub fn draw_strokes(edit frame: Frame, top: Int) {
 
 // The workshop shows no more than a test would. Nothing calls this, since it's only here to be
 // proved.
-pub fn keeps_secret(a: Game, b: Game, penciled: [Stroke?], background: Frame) -> ProofOnly<Bool> {
+pub fn keeps_secret(a: Game, b: Game, penciled: [Move], background: Frame) -> ProofOnly<Bool> {
   proved require not a.is_finished and not b.is_finished and game.look_alike(a, b)
 
   claim result

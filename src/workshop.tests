@@ -1,6 +1,6 @@
 import ./dots
 import ./game { MirrorNumber }
-import ./player { Turns, keys_for, run, screen_after }
+import ./player { MoveKeys, keys_for, run, screen_after }
 import ./screen_text { crop, expect_bars_and_bands, figures, heights }
 import ./view { App, resume }
 
@@ -61,9 +61,9 @@ test "a ring is marked ~ up to a swelling of 3, and ~~~ from 4" {
 
 test "the workshop's bars and bands show the latest test, warm or cold" (
   number: MirrorNumber,
-  turns: Turns,
+  turns: MoveKeys,
 ) {
-  current = game.after_turns(number, turns)
+  current = game.after(number, game.moves_for(turns))
   screen = screen_after(keys_for(turns), number)
   expect heights(screen, "Reading") == current.readings()
   expect screen.contains("WARM TEST") != current.is_cold()
@@ -87,9 +87,9 @@ test "the bands are yellow while the mirror is warm" {
 
 test "the heat marks, the advice and the warning on finishing are the game's" (
   number: MirrorNumber,
-  turns: Turns,
+  turns: MoveKeys,
 ) {
-  current = game.after_turns(number, turns)
+  current = game.after(number, game.moves_for(turns))
   screen = screen_after(keys_for(turns), number)
   marks = current.warmth().map(warmth => match warmth {
     :cold => "·"
@@ -164,7 +164,7 @@ test "twelve presses of Enter play a whole plan" {
   expect party == screen_after("14c24c3c24c7") and party.contains("Score 100 of 100")
 }
 
-test "Enter plays each penciled move as its own key would" (number: MirrorNumber, turns: Turns) {
+test "Enter plays each penciled move as its own key would" (number: MirrorNumber, turns: MoveKeys) {
   for used in 0..=turns.size {
     expect screen_after("p{keys_for(turns)}p" + "\r".repeat(used), number)
       == screen_after("{keys_for(turns[..used])}p{keys_for(turns[used..])}p", number)
