@@ -53,11 +53,11 @@ test "the finishing dialog gives no figure for a warm mirror, whose test would b
 
 test "the finishing dialog agrees with the heading, the plan and the star party" (
   number: MirrorNumber,
-  turns: MoveKeys,
+  played: MoveKeys,
   wanted: MoveKeys,
 ) {
-  for used in 0..=turns.size {
-    keys = "{keys_for(turns[..used])}p{keys_for(wanted)}\x1b"
+  for used in 0..=played.size {
+    keys = "{keys_for(played[..used])}p{keys_for(wanted)}\x1b"
     before = screen_after(keys, number)
     peak = largest(screen_after(keys + "fy", number), "True height")
     figure = if before.contains("COLD TEST") { "{peak}" } else { "unknown" }
@@ -82,12 +82,12 @@ test "a plan is kept if I back out, and isn't played if I finish" {
 
 test "being asked about finishing is free, whatever keys are pressed before I back out" (
   number: MirrorNumber,
-  turns: MoveKeys,
+  played: MoveKeys,
   wanted: MoveKeys,
   choices: List<u8>,
 ) {
   fumbles = pick_keys("1234567cpx\x7f\rfr?", choices.first_items(20))
-  setup = "{keys_for(turns)}p{keys_for(wanted)}\x1b"
+  setup = "{keys_for(played)}p{keys_for(wanted)}\x1b"
 
   // Playing on to the end shows the true shape, and the luck.
   for back in ["n", "\x1b"] {

@@ -13,7 +13,7 @@ pub const turn_count = evening_count * turns_per_evening
 // The same number always gives the same mirror, and the same luck.
 pub type MirrorNumber = u32
 
-// What the player does with a turn.
+// What the player does with a turn. A turn itself is a number, which counts from 0.
 pub type Move = polish(Stroke) | rest
 
 // All that a hand on the glass can tell, from the weakest heat mark to the strongest.
@@ -34,7 +34,7 @@ pub data Outcome {
 pub type Game {
   pub readonly number: MirrorNumber,
   // One for each turn that's been used.
-  pub readonly turns: List<Move> = [],
+  pub readonly played: List<Move> = [],
   pub readonly is_finished: Bool = false,
   pub readonly last_cold_readings: Rings,
   // How many turns had been used when those readings were taken.
@@ -44,28 +44,28 @@ pub type Game {
   grips: List<Grip> = [],
   luck: Rng,
 }
-  claim @turns.size < 12 or (@turns.size == 12 and @is_finished)
+  claim @played.size < 12 or (@played.size == 12 and @is_finished)
 
   // However the mirror came to be cold, the last cold test is the one that's showing.
   claim if @mirror.is_cold() { shape.is_same_shape(@last_cold_readings, @mirror.surface) }
   claim shape.counts_from_lowest(@last_cold_readings)
-  claim @last_cold_turn <= @turns.size and (@last_cold_turn == @turns.size) == @mirror.is_cold()
+  claim @last_cold_turn <= @played.size and (@last_cold_turn == @played.size) == @mirror.is_cold()
 
   // Heat is never even. A rest can't make it so, since an evening is too short to build up enough
   // for both the center and the edge to stay warm.
   claim @mirror.is_cold() or not shape.is_level(@mirror.heat)
-  claim @mirror.is_cold() or @mirror.heat[0] + @mirror.heat[ring_count - 1] < 6 * (@turns.size % 4)
+  claim @mirror.is_cold() or @mirror.heat[0] + @mirror.heat[ring_count - 1] < 6 * (@played.size % 4)
 
   // Heights and heat stay small, so that no move can overflow, and the score is far from it.
-  claim @grips.size <= @turns.size
+  claim @grips.size <= @played.size
   claim every ring in 0..ring_count {
     0 <= @starting_surface[ring] <= 40
-      and -7 * @turns.size <= @mirror.surface[ring] <= 40
-      and @mirror.heat[ring] <= 7 * @turns.size
+      and -7 * @played.size <= @mirror.surface[ring] <= 40
+      and @mirror.heat[ring] <= 7 * @played.size
   }
 
 pub fn Game.new(number: MirrorNumber) -> Game {
-  claim result.turns.is_empty() and not result.is_finished and result.is_cold()
+  claim result.played.is_empty() and not result.is_finished and result.is_cold()
   claim result.number == number and result.starting_surface == result.mirror.surface
 
   // Every mirror needs work, and eight steady strokes can make it perfect.
@@ -159,7 +159,7 @@ pub fn Game.play(edit self, move: Move) {
   // Heat builds up while you polish, a rest leaves a sixth of it, and a night leaves none.
   claim if old @is_finished {
     @mirror.heat == old @mirror.heat
-  } else if @turns.size % 4 == 0 {
+  } else if @played.size % 4 == 0 {
     @is_cold()
   } else if move is :polish(chosen) {
     not @is_cold()
@@ -180,11 +180,11 @@ pub fn Game.play(edit self, move: Move) {
   claim if old @is_finished {
     identical(self, old self)
   } else {
-    @turns.size == old @turns.size + 1 and @is_finished == (@turns.size == 12)
+    @played.size == old @played.size + 1 and @is_finished == (@played.size == 12)
   }
 
   // The notes record the move that was made, and keep the earlier ones.
-  claim if not old @is_finished { @turns == old @turns + [move] }
+  claim if not old @is_finished { @played == old @played + [move] }
 
   if @is_finished { return }
   match move {
@@ -192,15 +192,15 @@ pub fn Game.play(edit self, move: Move) {
     :rest => @mirror.rest()
   }
 
-  @turns.push(move)
-  @is_finished = @turns.size == turn_count
-  if @turns.size % turns_per_evening == 0 { @mirror.rest_overnight() }
+  @played.push(move)
+  @is_finished = @played.size == turn_count
+  if @played.size % turns_per_evening == 0 { @mirror.rest_overnight() }
 
   // This is why the test can't overflow. Without it, that proof takes a long search.
   prove every ring in 0..ring_count { -84 <= @mirror.surface[ring] <= 40 }
   if @mirror.is_cold() {
     @last_cold_readings = @mirror.readings()
-    @last_cold_turn = @turns.size
+    @last_cold_turn = @played.size
   }
 }
 
@@ -242,10 +242,10 @@ pub fn Game.outcome(self) -> Outcome? {
   }
 }
 
-// Whether two games have had the same turns, and give the same tests and feel the same to the hand.
+// Whether two games have had the same moves, and give the same tests and feel the same to the hand.
 // Their true shapes, their exact heat, their grips and their luck may all differ.
 pub spec fn look_alike(a: Game, b: Game) -> Bool {
-  a.turns == b.turns
+  a.played == b.played
     and a.last_cold_readings == b.last_cold_readings
     and every ring in 0..ring_count {
       swollen(a, ring) - swollen(a, 0) == swollen(b, ring) - swollen(b, 0)

@@ -73,9 +73,10 @@ test "the outcome accounts for every unit of glass" (number: MirrorNumber, keys:
   revealed = final_outcome(game)
   var expected = Game(number).readings()
   expect revealed.starting_profile == expected and revealed.starting_score == shape.score(expected)
-  expect game.turns == moves.first_items(12)
+  expect game.played == moves.first_items(12)
 
-  strokes = game.turns.filter_map(move => if move is :polish(chosen) { some(chosen) } else { none })
+  strokes =
+    game.played.filter_map(move => if move is :polish(chosen) { some(chosen) } else { none })
   expect revealed.grips.size == strokes.size
   for index, chosen in strokes {
     for ring, units in chosen.cut(revealed.grips[index]) { expected[ring] -= units }
@@ -180,7 +181,7 @@ pub fn disguised(original: Game, number: MirrorNumber) -> Game {
   }
 }
 
-// Returns a game with the same turns and last cold test as `original`. If the mirror is warm, its
+// Returns a game with the same moves and last cold test as `original`. If the mirror is warm, its
 // readings and heat marks differ too.
 pub fn reheated(original: Game, number: MirrorNumber) -> Game {
   other = disguised(original, number)

@@ -12,10 +12,10 @@ test "the evenings run out" {
 // mirror, which has nothing to hide.
 test "the heading has the mirror's number and the time, and nothing more" (
   number: MirrorNumber,
-  turns: MoveKeys,
+  played: MoveKeys,
 ) {
-  for used in 0..=turns.size {
-    top_line = screen_after(keys_for(turns[..used]), number).lines()[0].words().list().join(" ")
+  for used in 0..=played.size {
+    top_line = screen_after(keys_for(played[..used]), number).lines()[0].words().list().join(" ")
     left = if used == 11 { "1 turn" } else { "{12 - used} turns" }
     expect top_line
       == "One More Polishing Session mirror {number} Evening {used / 4 + 1} of 3, {left} left"

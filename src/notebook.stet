@@ -1,4 +1,4 @@
-// What the player is told about the turns, played and penciled. It's written from what they already
+// What the player is told about the moves, played and penciled. It's written from what they already
 // know, so it gives nothing away.
 import extra/tui { Frame, Style }
 import ./chart { faint }
@@ -15,14 +15,14 @@ fn draw_turn(
   column: Int,
   row: Int,
   turn: Size,
-  turns: [Move],
+  played: [Move],
   penciled: [Move],
 ) {
   frame.put(column, row, "{first_hour + turn % turns_per_evening} pm".pad_start(5), faint)
-  if turn < turns.size {
-    frame.put(column + 7, row, title(turns[turn]), Style {})
-  } else if turn < turns.size + penciled.size {
-    frame.put(column + 6, row, "({title(penciled[turn - turns.size])})", pencil)
+  if turn < played.size {
+    frame.put(column + 7, row, title(played[turn]), Style {})
+  } else if turn < played.size + penciled.size {
+    frame.put(column + 6, row, "({title(penciled[turn - played.size])})", pencil)
   }
 }
 
@@ -34,14 +34,14 @@ fn title(move: Move) -> Str {
 }
 
 // Lists this evening's turns, so that the strokes since the last cold test can be counted.
-pub fn draw(edit frame: Frame, column: Int, top: Int, turns: [Move], penciled: [Move]) {
+pub fn draw(edit frame: Frame, column: Int, top: Int, played: [Move], penciled: [Move]) {
   frame.put(column, top, "Tonight's notes", Style { underline: true })
-  first_turn = turns.size / turns_per_evening * turns_per_evening
+  first_turn = played.size / turns_per_evening * turns_per_evening
   for hour in 0..turns_per_evening {
-    draw_turn(edit frame, column, top + 1 + hour, first_turn + hour, turns, penciled)
+    draw_turn(edit frame, column, top + 1 + hour, first_turn + hour, played, penciled)
   }
 
-  your_row = top + 1 + turns.size % turns_per_evening
+  your_row = top + 1 + played.size % turns_per_evening
   yours = Style { color: :green }
   if penciled.is_empty() {
     frame.put(column + 7, your_row, "your move", yours)
@@ -53,11 +53,12 @@ pub fn draw(edit frame: Frame, column: Int, top: Int, turns: [Move], penciled: [
   }
 }
 
-// Lists all the turns, for the plan. `is_gamble` has one item for each that's played or penciled.
+// Lists all the turns, for the plan. `is_gamble` has one item for each move that's played or
+// penciled.
 pub fn draw_evenings(
   edit frame: Frame,
   column: Int,
-  turns: [Move],
+  played: [Move],
   penciled: [Move],
   is_gamble: [Bool],
 ) {
@@ -68,7 +69,7 @@ pub fn draw_evenings(
     for hour in 0..turns_per_evening {
       row = top + 1 + hour
       turn = evening * turns_per_evening + hour
-      draw_turn(edit frame, column, row, turn, turns, penciled)
+      draw_turn(edit frame, column, row, turn, played, penciled)
       if turn >= is_gamble.size {
         frame.put(column + 7, row, "free", faint)
       } else if is_gamble[turn] {

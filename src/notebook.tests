@@ -1,7 +1,7 @@
 test "the notes list this evening's turns" {
   var frame = Frame.new((22, 5))
   first_evening = List.filled(4, Move.polish(:center_rub))
-  draw(edit frame, 0, 0, game.after(1, first_evening + [:polish(:chordal), :rest]).turns, [])
+  draw(edit frame, 0, 0, game.after(1, first_evening + [:polish(:chordal), :rest]).played, [])
   expect frame.text().lines() == [
     "Tonight's notes",
     " 7 pm  Chordal stroke",

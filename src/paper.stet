@@ -16,12 +16,12 @@ pub fn draw(edit frame: Frame, current: Game, penciled: [Move]) {
   claim before chart.draw_bars(_, _, heights, _) {
     heights
       == sums.work_out(
-        current.turns, current.last_cold_turn, current.last_cold_readings, penciled,
+        current.played, current.last_cold_turn, current.last_cold_readings, penciled,
       ).would_leave
   }
 
   worked =
-    sums.work_out(current.turns, current.last_cold_turn, current.last_cold_readings, penciled)
+    sums.work_out(current.played, current.last_cold_turn, current.last_cold_readings, penciled)
   frame.put(0, 0, "ON PAPER", Style { ..pencil, bold: true })
   frame.put(0, 1, "not a test", faint)
   chart.draw_bars(edit frame, 0, worked.would_leave, [pencil; ring_count])
@@ -32,7 +32,7 @@ pub fn draw(edit frame: Frame, current: Game, penciled: [Move]) {
   chart.draw_figures(edit frame, chart.height + 1, "By my count", worked.count, Style {})
   frame.put(0, chart.height + 2, peak_to_valley(worked), Style { bold: true })
   workshop.draw_strokes(edit frame, workshop.strokes_row)
-  notebook.draw_evenings(edit frame, turns_column, current.turns, penciled, worked.is_gamble)
+  notebook.draw_evenings(edit frame, turns_column, current.played, penciled, worked.is_gamble)
   frame.put(
     0,
     workshop.advice_row,
@@ -50,7 +50,7 @@ fn peak_to_valley(worked: Sums) -> Text {
 // The paper knows no more than the player does. Nothing calls this, since it's only here to be
 // proved.
 pub fn knows_no_more(a: Game, b: Game, penciled: [Move], background: Frame) -> ProofOnly<Bool> {
-  proved require a.turns == b.turns and a.last_cold_turn == b.last_cold_turn
+  proved require a.played == b.played and a.last_cold_turn == b.last_cold_turn
   proved require a.last_cold_readings == b.last_cold_readings
 
   claim result

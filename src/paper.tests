@@ -106,16 +106,16 @@ fn title_of(move: Move) -> Str {
 
 test "the plan's turns, figures and chart are those of the game and its sums" (
   number: MirrorNumber,
-  turns: MoveKeys,
+  played: MoveKeys,
   wanted: MoveKeys,
 ) {
-  current = game.after(number, game.moves_for(turns))
-  penciled = game.moves_for(wanted.first_items(12 - turns.size))
+  current = game.after(number, game.moves_for(played))
+  penciled = game.moves_for(wanted.first_items(12 - played.size))
   worked =
-    sums.work_out(current.turns, current.last_cold_turn, current.last_cold_readings, penciled)
-  screen = screen_after(keys_for(turns) + "p" + keys_for(wanted), number)
+    sums.work_out(current.played, current.last_cold_turn, current.last_cold_readings, penciled)
+  screen = screen_after(keys_for(played) + "p" + keys_for(wanted), number)
 
-  var moves = current.turns.map(move => Text(title_of(move)))
+  var moves = current.played.map(move => Text(title_of(move)))
   moves.append(penciled.map(move => "({title_of(move)})"))
   moves.grow_to(12, "free")
   for turn, marked in worked.is_gamble {
@@ -143,11 +143,11 @@ test "the plan's turns, figures and chart are those of the game and its sums" (
 test "the plan doesn't tell apart two games that differ in all that it may not use" (
   number: FourDigits,
   other_number: FourDigits,
-  turns: MoveKeys,
+  played: MoveKeys,
   penciled: MoveKeys,
 ) {
-  for count in 0..=turns.size {
-    current = game.after(number, game.moves_for(turns[..count]))
+  for count in 0..=played.size {
+    current = game.after(number, game.moves_for(played[..count]))
     keys = "p" + keys_for(penciled)
     expect appearance(keys, current) == appearance(keys, game.reheated(current, other_number))
   }
@@ -188,11 +188,11 @@ test "Backspace rubs out on a terminal that sends it as Ctrl-H" {
 
 test "both kinds of Backspace act alike, on every screen" (
   number: MirrorNumber,
-  turns: MoveKeys,
+  played: MoveKeys,
   wanted: MoveKeys,
 ) {
   for place in ["", "p", "p?", "pf", "pfy"] {
-    keys = "{keys_for(turns)}p{keys_for(wanted)}{place}"
+    keys = "{keys_for(played)}p{keys_for(wanted)}{place}"
     expect screen_after(keys + "\x08", number) == screen_after(keys + "\x7f", number)
     expect run(keys + "\x08", App(number)).app.penciled
       == run(keys + "\x7f", App(number)).app.penciled
@@ -201,14 +201,14 @@ test "both kinds of Backspace act alike, on every screen" (
 
 test "nothing done on paper changes the game" (
   number: MirrorNumber,
-  turns: MoveKeys,
+  played: MoveKeys,
   choices: List<u8>,
 ) {
   scribbles = pick_keys("1234567cx\x7f\rfynr?", choices.first_items(40))
-  planned = run(keys_for(turns) + "p{scribbles}\x1b", App(number)).app.game
+  planned = run(keys_for(played) + "p{scribbles}\x1b", App(number)).app.game
 
   // Playing on to the end shows the true shape, and the luck.
   for rest in ["", "fy", "7".repeat(12)] {
-    expect run(rest, resume(planned)).screen() == screen_after(keys_for(turns) + rest, number)
+    expect run(rest, resume(planned)).screen() == screen_after(keys_for(played) + rest, number)
   }
 }

@@ -25,9 +25,9 @@ pub fn keeps_its_word(number: MirrorNumber, played: [Move], penciled: [Move]) ->
   moves = played + penciled
   var current = Game(number), when_read = copy current
   for turn, move in moves {
-    invariant current.turns == moves[..turn]
+    invariant current.played == moves[..turn]
     invariant turn == 12 or not current.is_finished
-    invariant when_read.turns == moves[..min(turn, played.size)]
+    invariant when_read.played == moves[..min(turn, played.size)]
     invariant is_accounted_for(
       game.true_mirror(current),
       moves,
@@ -67,8 +67,9 @@ pub fn keeps_its_word(number: MirrorNumber, played: [Move], penciled: [Move]) ->
     }
   }
 
-  worked =
-    sums.work_out(when_read.turns, when_read.last_cold_turn, when_read.last_cold_readings, penciled)
+  worked = sums.work_out(
+    when_read.played, when_read.last_cold_turn, when_read.last_cold_readings, penciled,
+  )
   proof ends_as_said(
     game.true_mirror(current),
     moves,

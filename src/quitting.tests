@@ -53,7 +53,7 @@ test "whatever keys are pressed, a game or a plan is only lost by y when I'm ask
   for pressed in pick_keys(keys, choices.first_items(30)).chars {
     app = run("{pressed}", app).app
     is_asking = run("", app).screen().contains(quit_title)
-    would_lose = not app.game.is_finished and app.game.turns.size + app.penciled.size > 0
+    would_lose = not app.game.is_finished and app.game.played.size + app.penciled.size > 0
     exits = keys.char_list().map(key => "{key}").filter(key => run(key, app).has_quit()).join("")
     expect exits == if is_asking { "y" } else if would_lose { "" } else { "q" }
     expect run("q", app).screen().contains(quit_title) == would_lose
@@ -65,12 +65,12 @@ test "whatever keys are pressed, a game or a plan is only lost by y when I'm ask
 
 test "being asked about quitting is free, whatever keys are pressed before I back out" (
   number: MirrorNumber,
-  turns: MoveKeys,
+  played: MoveKeys,
   wanted: MoveKeys,
   choices: List<u8>,
 ) {
   fumbles = pick_keys("1234567cpx\x7f\x08\rfr?q", choices.first_items(20))
-  on_paper = "{keys_for(turns)}p{keys_for(wanted)}1"
+  on_paper = "{keys_for(played)}p{keys_for(wanted)}1"
   for setup in [on_paper, on_paper + "p"] {
     before = run(setup, App(number)).app
     for back in ["n", "\x1b"] {

@@ -52,9 +52,9 @@ const eyepiece_area = dots.Area { column: 1, row: 13, columns: 40, rows: 10 }
 
 test "the star party's pictures and scores are those of its two rows of figures" (
   number: MirrorNumber,
-  turns: MoveKeys,
+  played: MoveKeys,
 ) {
-  screen = screen_after(keys_for(turns) + "fy", number)
+  screen = screen_after(keys_for(played) + "fy", number)
   profile = heights(screen, "True height")
   start = heights(screen_after("", number), "Reading")
   expect heights(screen, "At the start") == start
@@ -89,10 +89,10 @@ test "the star party gives the peak to valley, whether it got better, got worse 
 
 test "the star party's peaks to valley are the largest figures of its two rows" (
   number: MirrorNumber,
-  turns: MoveKeys,
+  played: MoveKeys,
 ) {
   for ending in ["fy", "5".repeat(12)] {
-    party = screen_after(keys_for(turns) + ending, number)
+    party = screen_after(keys_for(played) + ending, number)
     (at_end, at_start) = (largest(party, "True height"), largest(party, "At the start"))
     expect party.contains(" Peak to valley {at_end}, from {at_start} at the start. ")
   }

@@ -18,11 +18,11 @@ pub data Sums {
 }
 
 // The last cold test gave `cold_readings`, when `cold_turn` turns had been used.
-pub fn work_out(turns: [Move], cold_turn: Size, cold_readings: Rings, penciled: [Move]) -> Sums {
-  require cold_turn <= turns.size
+pub fn work_out(played: [Move], cold_turn: Size, cold_readings: Rings, penciled: [Move]) -> Sums {
+  require cold_turn <= played.size
 
-  spec moves = turns + penciled
-  claim is_less_wear(result.count, cold_readings, turns[cold_turn..])
+  spec moves = played + penciled
+  claim is_less_wear(result.count, cold_readings, played[cold_turn..])
   claim is_less_wear(result.would_leave, cold_readings, moves[cold_turn..])
   claim result.peak_to_valley == shape.spread(result.would_leave)
   claim result.is_gamble == gamble.marked(moves, cold_turn)
@@ -31,14 +31,14 @@ pub fn work_out(turns: [Move], cold_turn: Size, cold_readings: Rings, penciled: 
     gamble.is_range_of(range, Mirror(cold_readings), moves, cold_turn)
   }
 
-  count = less_wear(cold_readings, turns[cold_turn..])
+  count = less_wear(cold_readings, played[cold_turn..])
   would_leave = less_wear(count, penciled)
-  is_gamble = gamble.marks(turns + penciled, cold_turn)
+  is_gamble = gamble.marks(played + penciled, cold_turn)
   is_sure = is_gamble.all(marked => not marked)
   range = if is_sure {
     none
   } else {
-    gamble.range(Mirror(cold_readings), turns + penciled, cold_turn)
+    gamble.range(Mirror(cold_readings), played + penciled, cold_turn)
   }
 
   Sums { count, would_leave, peak_to_valley: shape.peak_to_valley(would_leave), is_gamble, range }

@@ -8,7 +8,7 @@ fn typed(keys: Str) -> List<Move> {
 }
 
 fn sums_of(current: Game, penciled: [Move]) -> Sums {
-  work_out(current.turns, current.last_cold_turn, current.last_cold_readings, penciled)
+  work_out(current.played, current.last_cold_turn, current.last_cold_readings, penciled)
 }
 
 fn sums_after(played: Str, penciled: Str, number: MirrorNumber = 1) -> Sums {
@@ -194,6 +194,6 @@ test "some luck gives each end of the range, however much of a plan has been pla
   for used in 0..=moves.size {
     current = game.after(number, moves[..used])
     if current.is_cold() { when_cold = current }
-    expect_real_ends(sums_of(current, moves[used..]), when_cold, moves[when_cold.turns.size..])
+    expect_real_ends(sums_of(current, moves[used..]), when_cold, moves[when_cold.played.size..])
   }
 }

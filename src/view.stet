@@ -33,19 +33,19 @@ pub type App {
 pub fn App.new(number: MirrorNumber) -> App { App { game: Game(number) } }
 
 fn App.pencil(edit self, move: Move) {
-  claim if (old @game).turns.size + (old @penciled).size < 12 {
+  claim if (old @game).played.size + (old @penciled).size < 12 {
     @penciled == old @penciled + [move]
   } else {
     @penciled == old @penciled
   }
 
-  if @game.turns.size + @penciled.size < game.turn_count { @penciled.push(move) }
+  if @game.played.size + @penciled.size < game.turn_count { @penciled.push(move) }
 }
 
 // Whatever is played uses up the turn's penciled move, so that the others stay at their hours.
 fn App.take_turn(edit self, move: Move) {
   claim if not (old @game).is_finished {
-    @game.turns == (old @game).turns + [move]
+    @game.played == (old @game).played + [move]
       and @penciled == (old @penciled)[min(1, (old @penciled).size)..]
   }
 
@@ -54,7 +54,7 @@ fn App.take_turn(edit self, move: Move) {
 }
 
 fn App.has_work_to_lose(self) -> Bool {
-  not @game.is_finished and not (@game.turns.is_empty() and @penciled.is_empty())
+  not @game.is_finished and not (@game.played.is_empty() and @penciled.is_empty())
 }
 
 // This runs again after every key, so the state only changes inside `if ui.is_pressed(…)`.
@@ -82,7 +82,7 @@ pub fn show(edit app: App) {
 
 // q is just below 1 and 2, so it asks first if there's anything to lose.
 fn quit_key(edit app: App) {
-  claim if not app.game.is_finished and app.game.turns.size + app.penciled.size > 0 {
+  claim if not app.game.is_finished and app.game.played.size + app.penciled.size > 0 {
     ui.quit never called
   }
 
@@ -127,7 +127,7 @@ fn heading(current: Game) {
     ui.label("One More Polishing Session", style: Style { bold: true })
     ui.label("mirror {current.number}", style: faint)
     ui.spacer()
-    ui.label(if current.is_finished { "The star party" } else { time_left(current.turns.size) })
+    ui.label(if current.is_finished { "The star party" } else { time_left(current.played.size) })
   })
 }
 
@@ -235,7 +235,7 @@ fn finish_dialog(edit app: App) {
 // What the player would be left with, and would give up, by finishing now.
 fn settling_for(current: Game, penciled: [Move]) -> Text {
   figure = if known_peak_to_valley(current) is some(units) { "{units}" } else { "unknown" }
-  var lines = "Peak to valley {figure}, with {turns_left(current.turns.size)}."
+  var lines = "Peak to valley {figure}, with {turns_left(current.played.size)}."
   if not penciled.is_empty() {
     lines.add("\n{penciled.size.with_noun("penciled move", "penciled moves")} won't be played.")
   }

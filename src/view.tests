@@ -78,10 +78,10 @@ test "whatever keys are pressed, the score shows just when the game is over" (
 test "until the end, no screen or dialog tells apart two mirrors that test alike" (
   number: FourDigits,
   other_number: FourDigits,
-  turns: MoveKeys,
+  played: MoveKeys,
 ) {
-  for count in 0..=turns.size {
-    current = game.after(number, game.moves_for(turns[..count]))
+  for count in 0..=played.size {
+    current = game.after(number, game.moves_for(played[..count]))
     for keys in ["", "f", "?", "p1cp"] {
       expect appearance(keys, current) == appearance(keys, game.disguised(current, other_number))
     }
@@ -130,11 +130,11 @@ fn unfair_promises(screen: Str) -> List<Text> {
 
 test "no screen or dialog promises which way a figure errs, except beside a cooler ring's" (
   number: MirrorNumber,
-  turns: MoveKeys,
+  played: MoveKeys,
 ) {
-  for used in 0..=turns.size {
+  for used in 0..=played.size {
     screens = ["", "?", "f", "fy", "p11", "p11p"].map(
-      keys => screen_after(keys_for(turns[..used]) + keys, number)
+      keys => screen_after(keys_for(played[..used]) + keys, number)
     )
     expect screens.flat_map(screen => unfair_promises(screen)) == []
   }

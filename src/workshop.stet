@@ -33,8 +33,8 @@ pub fn draw(edit frame: Frame, current: Game, penciled: [Move]) {
     current.last_cold_readings,
   )
   draw_strokes(edit frame, strokes_row)
-  notebook.draw(edit frame, chart.side_column, strokes_row + 2, current.turns, penciled)
-  advice = notebook.advice(current.turns.size, current.is_cold(), current.readings())
+  notebook.draw(edit frame, chart.side_column, strokes_row + 2, current.played, penciled)
+  advice = notebook.advice(current.played.size, current.is_cold(), current.readings())
   frame.put(0, advice_row, advice, Style { italic: true })
 }
 

@@ -61,10 +61,10 @@ test "a ring is marked ~ up to a swelling of 3, and ~~~ from 4" {
 
 test "the workshop's bars and bands show the latest test, warm or cold" (
   number: MirrorNumber,
-  turns: MoveKeys,
+  played: MoveKeys,
 ) {
-  current = game.after(number, game.moves_for(turns))
-  screen = screen_after(keys_for(turns), number)
+  current = game.after(number, game.moves_for(played))
+  screen = screen_after(keys_for(played), number)
   expect heights(screen, "Reading") == current.readings()
   expect screen.contains("WARM TEST") != current.is_cold()
   expect screen.contains("COLD TEST") == current.is_cold()
@@ -87,10 +87,10 @@ test "the bands are yellow while the mirror is warm" {
 
 test "the heat marks, the advice and the warning on finishing are the game's" (
   number: MirrorNumber,
-  turns: MoveKeys,
+  played: MoveKeys,
 ) {
-  current = game.after(number, game.moves_for(turns))
-  screen = screen_after(keys_for(turns), number)
+  current = game.after(number, game.moves_for(played))
+  screen = screen_after(keys_for(played), number)
   marks = current.warmth().map(warmth => match warmth {
     :cold => "·"
     :warm => "~"
@@ -98,9 +98,9 @@ test "the heat marks, the advice and the warning on finishing are the game's" (
   })
 
   expect figures(screen, "Heat") == marks.join(" ")
-  expect advice_on(screen) == notebook.advice(turns.size, current.is_cold(), current.readings())
+  expect advice_on(screen) == notebook.advice(played.size, current.is_cold(), current.readings())
 
-  asking = screen_after(keys_for(turns) + "f", number)
+  asking = screen_after(keys_for(played) + "f", number)
   expect asking.contains("It's cold") == current.is_cold()
   expect asking.contains("still warm") != current.is_cold()
 }
@@ -164,14 +164,14 @@ test "twelve presses of Enter play a whole plan" {
   expect party == screen_after("14c24c3c24c7") and party.contains("Score 100 of 100")
 }
 
-test "Enter plays each penciled move as its own key would" (number: MirrorNumber, turns: MoveKeys) {
-  for used in 0..=turns.size {
-    expect screen_after("p{keys_for(turns)}p" + "\r".repeat(used), number)
-      == screen_after("{keys_for(turns[..used])}p{keys_for(turns[used..])}p", number)
+test "Enter plays each penciled move as its own key would" (number: MirrorNumber, moves: MoveKeys) {
+  for used in 0..=moves.size {
+    expect screen_after("p{keys_for(moves)}p" + "\r".repeat(used), number)
+      == screen_after("{keys_for(moves[..used])}p{keys_for(moves[used..])}p", number)
   }
 
-  expect screen_after("p{keys_for(turns)}p" + "\r".repeat(12) + "fy", number)
-    == screen_after(keys_for(turns) + "fy", number)
+  expect screen_after("p{keys_for(moves)}p" + "\r".repeat(12) + "fy", number)
+    == screen_after(keys_for(moves) + "fy", number)
 }
 
 test "Backspace and x rub nothing out in the workshop" {
