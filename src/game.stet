@@ -22,6 +22,9 @@ pub type Warmth = cold | warm | hot
 // The swelling at which a ring feels hot.
 const hot_swelling = 4
 
+// A test of the mirror while it was cold, taken after `turn` moves.
+pub data ColdTest { turn: Size, readings: Rings }
+
 pub data Outcome {
   score: Score,
   starting_score: Score,
@@ -36,9 +39,7 @@ pub type Game {
   // One for each turn that's been used.
   pub readonly played: List<Move> = [],
   pub readonly is_finished: Bool = false,
-  pub readonly last_cold_readings: Rings,
-  // How many turns had been used when those readings were taken.
-  pub readonly last_cold_turn: Size = 0,
+  pub readonly last_cold: ColdTest,
   mirror: Mirror,
   starting_surface: Rings,
   grips: List<Grip> = [],
@@ -47,9 +48,9 @@ pub type Game {
   claim @played.size < 12 or (@played.size == 12 and @is_finished)
 
   // However the mirror came to be cold, the last cold test is the one that's showing.
-  claim if @mirror.is_cold() { shape.is_same_shape(@last_cold_readings, @mirror.surface) }
-  claim shape.counts_from_lowest(@last_cold_readings)
-  claim @last_cold_turn <= @played.size and (@last_cold_turn == @played.size) == @mirror.is_cold()
+  claim if @mirror.is_cold() { shape.is_same_shape(@last_cold.readings, @mirror.surface) }
+  claim shape.counts_from_lowest(@last_cold.readings)
+  claim @last_cold.turn <= @played.size and (@last_cold.turn == @played.size) == @mirror.is_cold()
 
   // Heat is never even. A rest can't make it so, since an evening is too short to build up enough
   // for both the center and the edge to stay warm.
@@ -74,7 +75,8 @@ pub fn Game.new(number: MirrorNumber) -> Game {
   var luck = random.new(number)
   starting_surface = blank.surface(edit luck)
   mirror = Mirror(starting_surface)
-  Game { number, last_cold_readings: mirror.readings(), mirror, starting_surface, luck }
+  last_cold = ColdTest { turn: 0, readings: mirror.readings() }
+  Game { number, last_cold, mirror, starting_surface, luck }
 }
 
 pub fn Game.readings(self) -> Rings {
@@ -172,9 +174,7 @@ pub fn Game.play(edit self, move: Move) {
   claim @number == old @number and @starting_surface == old @starting_surface
 
   // The last cold test learns nothing from a warm mirror.
-  claim if not @is_cold() {
-    @last_cold_readings == old @last_cold_readings and @last_cold_turn == old @last_cold_turn
-  }
+  claim if not @is_cold() { @last_cold == old @last_cold }
 
   // A move takes one turn, and only the last turn's ends the game.
   claim if old @is_finished {
@@ -199,8 +199,7 @@ pub fn Game.play(edit self, move: Move) {
   // This is why the test can't overflow. Without it, that proof takes a long search.
   prove every ring in 0..ring_count { -84 <= @mirror.surface[ring] <= 40 }
   if @mirror.is_cold() {
-    @last_cold_readings = @mirror.readings()
-    @last_cold_turn = @played.size
+    @last_cold = ColdTest { turn: @played.size, readings: @mirror.readings() }
   }
 }
 
@@ -246,7 +245,7 @@ pub fn Game.outcome(self) -> Outcome? {
 // Their true shapes, their exact heat, their grips and their luck may all differ.
 pub spec fn look_alike(a: Game, b: Game) -> Bool {
   a.played == b.played
-    and a.last_cold_readings == b.last_cold_readings
+    and a.last_cold.readings == b.last_cold.readings
     and every ring in 0..ring_count {
       swollen(a, ring) - swollen(a, 0) == swollen(b, ring) - swollen(b, 0)
         and (a.mirror.heat[ring] == 0) == (b.mirror.heat[ring] == 0)

@@ -36,12 +36,12 @@ test "the mirror stays warm through an evening, and cools overnight" {
   first_readings = game.readings()
   for _ in 0..3 {
     game.play(:polish(:center_rub))
-    expect not game.is_cold() and game.last_cold_readings == first_readings
+    expect not game.is_cold() and game.last_cold.readings == first_readings
   }
 
   expect game.warmth() == [:hot, :hot, :warm, :cold, :cold, :cold, :cold]
   game.play(:polish(:center_rub))
-  expect game.is_cold() and game.last_cold_readings == shape.above_lowest(game.mirror.surface)
+  expect game.is_cold() and game.last_cold.readings == shape.above_lowest(game.mirror.surface)
 }
 
 test "one rest doesn't clear the heat of two strokes in the same place" {
@@ -53,10 +53,10 @@ test "one rest doesn't clear the heat of two strokes in the same place" {
 
 test "the last cold test is dated by the turns that had been used" {
   rub = Move.polish(:center_rub)
-  expect after(1, [rub]).last_cold_turn == 0
-  expect after(1, [rub, :rest, rub]).last_cold_turn == 2
-  expect after(1, [rub, rub, :rest]).last_cold_turn == 0
-  expect after(1, [rub, rub, rub, rub, rub]).last_cold_turn == 4
+  expect after(1, [rub]).last_cold.turn == 0
+  expect after(1, [rub, :rest, rub]).last_cold.turn == 2
+  expect after(1, [rub, rub, :rest]).last_cold.turn == 0
+  expect after(1, [rub, rub, rub, rub, rub]).last_cold.turn == 4
 }
 
 test "a warm mirror scores the same as it would once cooled" (
@@ -150,7 +150,7 @@ pub fn starting_with(surface: Rings) -> Game {
     ..Game(1),
     mirror: Mirror(surface),
     starting_surface: surface,
-    last_cold_readings: shape.above_lowest(surface),
+    last_cold: ColdTest { turn: 0, readings: shape.above_lowest(surface) },
   }
 }
 

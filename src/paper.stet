@@ -14,14 +14,10 @@ const turns_column = chart.side_column - 1
 pub fn draw(edit frame: Frame, current: Game, penciled: [Move]) {
   claim chart.draw_bars called
   claim before chart.draw_bars(_, _, heights, _) {
-    heights
-      == sums.work_out(
-        current.played, current.last_cold_turn, current.last_cold_readings, penciled,
-      ).would_leave
+    heights == sums.work_out(current.played, current.last_cold, penciled).would_leave
   }
 
-  worked =
-    sums.work_out(current.played, current.last_cold_turn, current.last_cold_readings, penciled)
+  worked = sums.work_out(current.played, current.last_cold, penciled)
   frame.put(0, 0, "ON PAPER", Style { ..pencil, bold: true })
   frame.put(0, 1, "not a test", faint)
   chart.draw_bars(edit frame, 0, worked.would_leave, [pencil; ring_count])
@@ -50,8 +46,7 @@ fn peak_to_valley(worked: Sums) -> Text {
 // The paper knows no more than the player does. Nothing calls this, since it's only here to be
 // proved.
 pub fn knows_no_more(a: Game, b: Game, penciled: [Move], background: Frame) -> ProofOnly<Bool> {
-  proved require a.played == b.played and a.last_cold_turn == b.last_cold_turn
-  proved require a.last_cold_readings == b.last_cold_readings
+  proved require a.played == b.played and a.last_cold == b.last_cold
 
   claim result
 

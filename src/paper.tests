@@ -111,8 +111,7 @@ test "the plan's turns, figures and chart are those of the game and its sums" (
 ) {
   current = game.after(number, game.moves_for(played))
   penciled = game.moves_for(wanted.first_items(12 - played.size))
-  worked =
-    sums.work_out(current.played, current.last_cold_turn, current.last_cold_readings, penciled)
+  worked = sums.work_out(current.played, current.last_cold, penciled)
   screen = screen_after(keys_for(played) + "p" + keys_for(wanted), number)
 
   var moves = current.played.map(move => Text(title_of(move)))

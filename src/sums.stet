@@ -1,7 +1,7 @@
 // The sums that the plan does for the player. They're worked out from what the player has been
 // shown, and never from the mirror, so they give nothing away.
 import ./gamble
-import ./game { Move }
+import ./game { ColdTest, Move }
 import ./mirror { Mirror }
 import ./shape { Rings, ring_count }
 
@@ -17,28 +17,27 @@ pub data Sums {
   range: gamble.Range?,
 }
 
-// The last cold test gave `cold_readings`, when `cold_turn` turns had been used.
-pub fn work_out(played: [Move], cold_turn: Size, cold_readings: Rings, penciled: [Move]) -> Sums {
-  require cold_turn <= played.size
+pub fn work_out(played: [Move], last_cold: ColdTest, penciled: [Move]) -> Sums {
+  require last_cold.turn <= played.size
 
   spec moves = played + penciled
-  claim is_less_wear(result.count, cold_readings, played[cold_turn..])
-  claim is_less_wear(result.would_leave, cold_readings, moves[cold_turn..])
+  claim is_less_wear(result.count, last_cold.readings, played[last_cold.turn..])
+  claim is_less_wear(result.would_leave, last_cold.readings, moves[last_cold.turn..])
   claim result.peak_to_valley == shape.spread(result.would_leave)
-  claim result.is_gamble == gamble.marked(moves, cold_turn)
+  claim result.is_gamble == gamble.marked(moves, last_cold.turn)
   claim (result.range is none) == every marked in result.is_gamble { not marked }
   claim if result.range is some(range) {
-    gamble.is_range_of(range, Mirror(cold_readings), moves, cold_turn)
+    gamble.is_range_of(range, Mirror(last_cold.readings), moves, last_cold.turn)
   }
 
-  count = less_wear(cold_readings, played[cold_turn..])
+  count = less_wear(last_cold.readings, played[last_cold.turn..])
   would_leave = less_wear(count, penciled)
-  is_gamble = gamble.marks(played + penciled, cold_turn)
+  is_gamble = gamble.marks(played + penciled, last_cold.turn)
   is_sure = is_gamble.all(marked => not marked)
   range = if is_sure {
     none
   } else {
-    gamble.range(Mirror(cold_readings), played + penciled, cold_turn)
+    gamble.range(Mirror(last_cold.readings), played + penciled, last_cold.turn)
   }
 
   Sums { count, would_leave, peak_to_valley: shape.peak_to_valley(would_leave), is_gamble, range }

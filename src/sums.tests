@@ -8,7 +8,7 @@ fn typed(keys: Str) -> List<Move> {
 }
 
 fn sums_of(current: Game, penciled: [Move]) -> Sums {
-  work_out(current.played, current.last_cold_turn, current.last_cold_readings, penciled)
+  work_out(current.played, current.last_cold, penciled)
 }
 
 fn sums_after(played: Str, penciled: Str, number: MirrorNumber = 1) -> Sums {
@@ -95,9 +95,9 @@ fn model_as_listed(start: Rings, moves: [Move]) -> Rings {
 }
 
 // Returns the peak to valley of each way that the moves could go.
-fn model_peaks(start: Rings, moves: [Move], cold_turn: Int) -> List<Int> {
-  var ways: List<Mirror> = [Mirror(start)]
-  for turn in cold_turn..moves.size {
+fn model_peaks(cold: ColdTest, moves: [Move]) -> List<Int> {
+  var ways: List<Mirror> = [Mirror(cold.readings)]
+  for turn in cold.turn..moves.size {
     if moves[turn] is :polish(chosen) {
       ways = ways.flat_map(way => {
         grips = Grip.all.filter(grip => grip is :steady or not way.is_cold())
@@ -122,8 +122,9 @@ fn every_evening() -> List<List<Move>> {
 }
 
 test "in every evening that could be planned, just the strokes that could be warm are marked" {
+  level = ColdTest { turn: 0, readings: [0; 7] }
   for moves in every_evening() {
-    expect work_out([], 0, [0; 7], moves).marked() == model_marks(moves, 0)
+    expect work_out([], level, moves).marked() == model_marks(moves, 0)
   }
 }
 
@@ -134,18 +135,18 @@ test "the sums agree with the model, however much of a plan has been played" (
   plan: Plan,
 ) {
   moves = game.moves_for(plan)
-  var cold_turn = 0, cold_readings = Game(number).readings()
+  var cold = ColdTest { turn: 0, readings: Game(number).readings() }
   for used in 0..=moves.size {
     current = game.after(number, moves[..used])
-    if current.is_cold() { (cold_turn, cold_readings) = (used, current.readings()) }
+    if current.is_cold() { cold = ColdTest { turn: used, readings: current.readings() } }
 
     sums = sums_of(current, moves[used..])
-    expect sums.count == model_as_listed(cold_readings, moves[cold_turn..used])
-    expect sums.would_leave == model_as_listed(cold_readings, moves[cold_turn..])
+    expect sums.count == model_as_listed(cold.readings, moves[cold.turn..used])
+    expect sums.would_leave == model_as_listed(cold.readings, moves[cold.turn..])
     expect sums.peak_to_valley == sums.would_leave.max()
 
-    marked = model_marks(moves, cold_turn)
-    peaks = model_peaks(cold_readings, moves, cold_turn)
+    marked = model_marks(moves, cold.turn)
+    peaks = model_peaks(cold, moves)
     expect sums.marked() == marked
     expect sums.range?.least == if marked.is_empty() { none } else { peaks.min() }
     expect sums.range?.greatest == if marked.is_empty() { none } else { peaks.max() }

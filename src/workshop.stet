@@ -30,7 +30,7 @@ pub fn draw(edit frame: Frame, current: Game, penciled: [Move]) {
     current.readings(),
     current.warmth(),
     current.is_cold(),
-    current.last_cold_readings,
+    current.last_cold.readings,
   )
   draw_strokes(edit frame, strokes_row)
   notebook.draw(edit frame, chart.side_column, strokes_row + 2, current.played, penciled)

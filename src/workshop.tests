@@ -68,7 +68,7 @@ test "the workshop's bars and bands show the latest test, warm or cold" (
   expect heights(screen, "Reading") == current.readings()
   expect screen.contains("WARM TEST") != current.is_cold()
   expect screen.contains("COLD TEST") == current.is_cold()
-  expect current.is_cold() or heights(screen, "Last cold test") == current.last_cold_readings
+  expect current.is_cold() or heights(screen, "Last cold test") == current.last_cold.readings
   expect_bars_and_bands(screen, heights(screen, "Reading"))
 }
 
