@@ -8,7 +8,8 @@ import terminal
 import extra/term_ui as ui
 import ./alt_keys
 import ./game { MirrorNumber }
-import ./view { App }
+import ./state { App }
+import ./view
 
 // One More Polishing Session: finish a telescope mirror before the star party.
 data Options {

@@ -2,7 +2,7 @@ import ./dots
 import ./game { MirrorNumber }
 import ./player { FourDigits, MoveKeys, appearance, keys_for, pick_keys, run, screen_after }
 import ./screen_text { bars_area, crop, figures, heights, screen_with }
-import ./view { App, resume }
+import ./state { App, resume }
 
 const perfect_plan = "p14c24c3c24c7"
 const nine_gambles = "p666666666666"

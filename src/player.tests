@@ -3,7 +3,8 @@
 import extra/term_ui as ui
 import extra/tui { Frame, Style }
 import ./game { Game, MirrorNumber, MoveKey }
-import ./view { App }
+import ./state { App, resume }
+import ./view
 
 pub type Run { pub readonly app: App, pub readonly frame: Frame, session: ui.Session }
 
@@ -41,7 +42,7 @@ pub type FourDigits = MirrorNumber where 1000 <= it <= 9999
 
 // Returns all the text and styles on the screen after these keys, but for the mirror's number.
 pub fn appearance(keys: Str, current: Game) -> List<List<(Text, Style)>> {
-  rows = run(keys, view.resume(current)).frame.runs()
+  rows = run(keys, resume(current)).frame.runs()
   rows.map(
     row => row.map(span => (span.text.replace("mirror {current.number}", "mirror"), span.style))
   )

@@ -2,10 +2,11 @@
 import extra/term_ui as ui
 import extra/tui { Style }
 import ./chart { faint }
-import ./game { Game, MirrorNumber, Move }
+import ./game { Game, Move }
 import ./paper
 import ./shape
 import ./star_party
+import ./state { App }
 import ./stroke { Stroke }
 import ./workshop
 
@@ -19,43 +20,6 @@ const help_paragraphs = [
   "A stroke on a warm mirror may take off half more than its row shows, or half less. Cooling takes a turn, but the nights are free: each evening starts with a cold test, whatever you did last.",
   "p opens the plan, where you pencil in moves for free and see what they would leave. Enter then plays them here. Peak to valley is how far the highest ring stands above the lowest. A stroke that could find the mirror warm is marked * as a gamble, and then the peak to valley has a range.",
 ]
-
-type Dialog = help | confirm_finish | confirm_quit
-
-pub type App {
-  pub readonly game: Game,
-  // The moves for this turn and those after it, with no gaps.
-  pub readonly penciled: List<Move> = [],
-  is_planning: Bool = false,
-  dialog: Dialog? = none,
-}
-
-pub fn App.new(number: MirrorNumber) -> App { App { game: Game(number) } }
-
-fn App.pencil(edit self, move: Move) {
-  claim if (old @game).played.size + (old @penciled).size < 12 {
-    @penciled == old @penciled + [move]
-  } else {
-    @penciled == old @penciled
-  }
-
-  if @game.played.size + @penciled.size < game.turn_count { @penciled.push(move) }
-}
-
-// Whatever is played uses up the turn's penciled move, so that the others stay at their hours.
-fn App.take_turn(edit self, move: Move) {
-  claim if not (old @game).is_finished {
-    @game.played == (old @game).played + [move]
-      and @penciled == (old @penciled)[min(1, (old @penciled).size)..]
-  }
-
-  @game.play(move)
-  if not @penciled.is_empty() { _ = @penciled.remove(0) }
-}
-
-fn App.has_work_to_lose(self) -> Bool {
-  not @game.is_finished and not (@game.played.is_empty() and @penciled.is_empty())
-}
 
 // This runs again after every key, so the state only changes inside `if ui.is_pressed(…)`.
 pub fn show(edit app: App) {
@@ -86,7 +50,7 @@ fn quit_key(edit app: App) {
     ui.quit never called
   }
 
-  claim identical(app, App { ..old app, dialog: app.dialog })
+  claim state.is_same_but_for_dialog(app, old app)
 
   if ui.is_pressed(:char('q'), help: "quit") {
     if app.has_work_to_lose() { app.dialog = :confirm_quit } else { ui.quit() }
@@ -164,10 +128,10 @@ fn paper_keys(edit app: App) {
 
   // Some terminals send Backspace as Ctrl-H.
   if ui.is_pressed(:backspace, help: "rub out") or ui.is_pressed(:char('h'), mods: :ctrl) {
-    _ = app.penciled.pop()
+    app.rub_out_last()
   }
 
-  if ui.is_pressed(:char('x'), help: "rub out all") { app.penciled.clear() }
+  if ui.is_pressed(:char('x'), help: "rub out all") { app.rub_out_all() }
   if ui.is_pressed(:escape, help: "back") or ui.is_pressed(:char('p'), help: "back") {
     app.is_planning = false
   }
@@ -189,7 +153,7 @@ fn help_dialog(edit app: App) {
 
 fn quit_dialog(edit app: App) {
   // Asking is free: the game, the plan and the screen to go back to are just as they were.
-  claim identical(app, App { ..old app, dialog: app.dialog })
+  claim state.is_same_but_for_dialog(app, old app)
 
   ui.dialog("quit", "Quit this game?", gap: 1, () => {
     ui.text("Nothing is saved.")
@@ -219,7 +183,7 @@ fn finish_dialog(edit app: App) {
 
     ui.text(settling_for(app.game, app.penciled))
     if ui.is_pressed(:char('y'), help: "finish") {
-      app.game.finish()
+      app.finish()
       app.dialog = none
     }
 

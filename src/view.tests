@@ -1,10 +1,9 @@
 // Tests that span the screens. Each screen and dialog has its own file for the rest.
 import extra/tui { Frame }
+import ./game { MirrorNumber }
 import ./player { FourDigits, MoveKeys, appearance, keys_for, pick_keys, run, screen_after }
 import ./screen_text { heights }
-
-// Returns the app for a game that's under way, with nothing penciled.
-pub fn resume(current: Game) -> App { App { game: current } }
+import ./state { resume }
 
 const cold_screen: Str = embed "screens/cold.txt"
 const warm_screen: Str = embed "screens/warm.txt"

@@ -2,7 +2,7 @@ import ./dots
 import ./game { MirrorNumber }
 import ./player { MoveKeys, keys_for, run, screen_after }
 import ./screen_text { crop, expect_bars_and_bands, figures, heights }
-import ./view { App, resume }
+import ./state { App, resume }
 
 fn advice_on(screen: Str) -> Text { screen.lines()[22].trim() }
 
