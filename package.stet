@@ -7,5 +7,6 @@ limits src/main.stet
   // A cold test reads true, so a screen could work the score out from it before the end.
   only src/blank, src/game may use src/shape.score
 
-  // Or it could finish a copy of the game, and read the score from that.
-  only src/view may use src/game.Game.outcome
+  // Or it could finish a copy of the game, and read the score from that. src/finishing needs this
+  // only for a proof.
+  only src/view, src/finishing may use src/game.Game.outcome

@@ -1,7 +1,6 @@
 import ./game { MirrorNumber }
 import ./player { MoveKeys, keys_for, pick_keys, run, screen_after }
 import ./screen_text { dialog_on, figures }
-import ./state { App }
 
 const quit_title = "Quit this game?"
 
