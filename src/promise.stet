@@ -12,6 +12,7 @@ import ./mirror { Mirror }
 import ./shape { Rings, ring_count }
 import ./stroke { Grip }
 import ./sums { Sums }
+import ./ways
 
 // Plays `played` on any mirror, reads the plan with `penciled` in it, and then plays those too.
 pub fn keeps_its_word(number: MirrorNumber, played: [Move], penciled: [Move]) -> ProofOnly<Bool> {
@@ -83,8 +84,8 @@ spec fn is_as_listed_if_sure(glass: Mirror, moves: [Move], cold: ColdTest, turn:
 // Whether the mirror of the cold test could lead to each peak to valley that this one still can.
 spec fn is_foreseen(glass: Mirror, moves: [Move], cold: ColdTest, turn: Int) -> Bool {
   every spread: Int {
-    if gamble.can_leave(glass, moves, turn, spread) {
-      gamble.can_leave(Mirror(cold.readings), moves, cold.turn, spread)
+    if ways.can_leave(glass, moves, turn, spread) {
+      ways.can_leave(Mirror(cold.readings), moves, cold.turn, spread)
     }
   }
 }
@@ -95,7 +96,7 @@ proof fn starts_on_track(glass: Mirror, moves: [Move], cold: ColdTest) {
 
   claim is_on_track(glass, moves, cold, cold.turn)
 
-  gamble.ignores_depth(Mirror(cold.readings), moves, cold.turn)
+  ways.ignores_depth(Mirror(cold.readings), moves, cold.turn)
 }
 
 proof fn stays_on_track(
@@ -107,7 +108,7 @@ proof fn stays_on_track(
   grip: Grip,
 ) {
   require is_on_track(before, moves, cold, turn) and turn < moves.size
-  require gamble.is_turn(before, moves[turn], turn, grip, after)
+  require ways.is_step(before, moves[turn], turn, grip, after)
 
   claim is_on_track(after, moves, cold, turn + 1)
 
@@ -134,12 +135,12 @@ proof fn ends_as_said(glass: Mirror, moves: [Move], cold: ColdTest, worked: Sums
   require sums.is_less_wear(worked.would_leave, cold.readings, moves[cold.turn..])
   require worked.is_gamble == gamble.marked(moves, cold.turn)
   require if worked.range is some(range) {
-    gamble.is_range_of(range, Mirror(cold.readings), moves, cold.turn)
+    ways.is_range_of(range, Mirror(cold.readings), moves, cold.turn)
   } else {
     every marked in worked.is_gamble { not marked }
   }
 
   claim bears_out(glass.surface, worked)
 
-  prove gamble.can_leave(glass, moves, moves.size, shape.spread(glass.surface))
+  prove ways.can_leave(glass, moves, moves.size, shape.spread(glass.surface))
 }

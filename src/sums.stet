@@ -4,6 +4,7 @@ import ./gamble
 import ./game { ColdTest, Move }
 import ./mirror { Mirror }
 import ./shape { Rings, ring_count }
+import ./ways
 
 pub data Sums {
   // The last cold test, less the listed wear of the strokes played since.
@@ -14,7 +15,7 @@ pub data Sums {
   // One for each move that's played or penciled.
   is_gamble: List<Bool>,
   // It's none if there are no gambles.
-  range: gamble.Range?,
+  range: ways.Range?,
 }
 
 pub fn work_out(played: [Move], last_cold: ColdTest, penciled: [Move]) -> Sums {
@@ -27,7 +28,7 @@ pub fn work_out(played: [Move], last_cold: ColdTest, penciled: [Move]) -> Sums {
   claim result.is_gamble == gamble.marked(moves, last_cold.turn)
   claim (result.range is none) == every marked in result.is_gamble { not marked }
   claim if result.range is some(range) {
-    gamble.is_range_of(range, Mirror(last_cold.readings), moves, last_cold.turn)
+    ways.is_range_of(range, Mirror(last_cold.readings), moves, last_cold.turn)
   }
 
   count = less_wear(last_cold.readings, played[last_cold.turn..])
@@ -37,7 +38,7 @@ pub fn work_out(played: [Move], last_cold: ColdTest, penciled: [Move]) -> Sums {
   range = if is_sure {
     none
   } else {
-    gamble.range(Mirror(last_cold.readings), played + penciled, last_cold.turn)
+    ways.range(Mirror(last_cold.readings), played + penciled, last_cold.turn)
   }
 
   Sums { count, would_leave, peak_to_valley: shape.peak_to_valley(would_leave), is_gamble, range }
