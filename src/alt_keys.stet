@@ -23,8 +23,12 @@ fn without_false_escapes(bytes: [u8]) -> List<u8> {
     kept.extend(rest[..at])
     after = rest[at + 2..]
 
-    // A longer key keeps its own Escape, or the rest of it would be read as typing.
+    // The pair is Alt-Escape, and is dropped, unless its second Escape begins a longer key. Arrows
+    // and Delete go on with "[", and F1 and the keypad with "O".
     if after.starts_with("[") or after.starts_with("O") {
+      // A key that term_ui knows keeps both, or it would lose its Alt, and the keypad's Enter would
+      // play a move. Any other loses the first, which would be read as a press of Escape. It keeps
+      // its own, or the rest would be read as typing, and the keypad's 0 ends in p.
       kept.extend(if is_read_as_alt(rest[at..]) { "\x1b\x1b" } else { "\x1b" })
     }
 
@@ -34,6 +38,7 @@ fn without_false_escapes(bytes: [u8]) -> List<u8> {
   kept + rest
 }
 
+// Whether term_ui would take the start of these bytes for one key with Alt.
 fn is_read_as_alt(bytes: [u8]) -> Bool {
   var parser = tui.InputParser.new(bytes.size)
   parser.push(bytes)
