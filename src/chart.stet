@@ -27,10 +27,10 @@ fn units_per_row(heights: Rings) -> Int {
 }
 
 // Draws a slice through the mirror. The lowest of `heights` has to be 0.
-pub fn draw_bars(edit frame: Frame, top: Int, heights: Rings, styles: [Style; ring_count]) {
+pub fn draw_bars(edit frame: Frame, heights: Rings, styles: [Style; ring_count]) {
   scale = units_per_row(heights)
   for level in 0..bar_rows {
-    row = top + bar_rows - 1 - level
+    row = bar_rows - 1 - level
     frame.put(label_width - 1, row, "│", faint)
     if level % 2 == 0 {
       frame.put(label_width - 5, row, "{level * scale}".pad_start(3) + " ┤", faint)
@@ -42,7 +42,7 @@ pub fn draw_bars(edit frame: Frame, top: Int, heights: Rings, styles: [Style; ri
     }
   }
 
-  frame.put(label_width - 1, top + bar_rows, "└ center " + "─".repeat(21) + " edge ", faint)
+  frame.put(label_width - 1, bar_rows, "└ center " + "─".repeat(21) + " edge ", faint)
 }
 
 pub fn draw_cell(edit frame: Frame, row: Int, ring: Int, text: Str, style: Style) {

@@ -1,6 +1,6 @@
 fn bars(heights: Rings) -> List<Text> {
   var frame = Frame.new((width, height))
-  draw_bars(edit frame, 0, heights, [Style {}; ring_count])
+  draw_bars(edit frame, heights, [Style {}; ring_count])
   frame.text().lines().map(line => Text(line.trim()))
 }
 

@@ -133,7 +133,7 @@ test "the plan's turns, figures and chart are those of the game and its sums" (
   expect sums_on(screen)[2] == peak
 
   bars = screen_with((edit frame) => {
-    chart.draw_bars(edit frame, 0, worked.would_leave, [Style {}; ring_count])
+    chart.draw_bars(edit frame, worked.would_leave, [Style {}; ring_count])
   })
 
   expect crop(screen, bars_area) == crop(bars, bars_area)

@@ -42,7 +42,7 @@ pub fn screen_with(draw: fn(edit Frame)) -> Text {
 
 pub fn expect_bars_and_bands(screen: Str, shown: Rings) {
   expected = screen_with((edit frame) => {
-    chart.draw_bars(edit frame, 0, shown, [Style {}; ring_count])
+    chart.draw_bars(edit frame, shown, [Style {}; ring_count])
     ronchi.draw(edit frame, chart.side_column, shown, Style {})
   })
 

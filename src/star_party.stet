@@ -21,13 +21,13 @@ table verdict(score: Score) -> [Str; 2] {
 pub fn draw(edit frame: Frame, outcome: Outcome) {
   // All three pictures are of the mirror as it ended up.
   claim chart.draw_bars called and ronchi.draw called and saturn.draw called
-  claim before chart.draw_bars(_, _, heights, _) { heights == outcome.profile }
+  claim before chart.draw_bars(_, heights, _) { heights == outcome.profile }
   claim before ronchi.draw(_, _, heights, _) { heights == outcome.profile }
   claim before saturn.draw(_, _, score) { score == outcome.score }
 
   glass = Style { color: :cyan }
   frame.put(0, 0, "TRUE PROFILE", Style { ..glass, bold: true })
-  chart.draw_bars(edit frame, 0, outcome.profile, [glass; ring_count])
+  chart.draw_bars(edit frame, outcome.profile, [glass; ring_count])
   chart.draw_figures(edit frame, chart.height, "True height", outcome.profile, Style { bold: true })
   chart.draw_figures(edit frame, chart.height + 1, "At the start", outcome.starting_profile, faint)
   draw_peak_to_valley(edit frame, chart.height + 2, outcome)

@@ -2,13 +2,10 @@
 import extra/tui { Frame, Style }
 import ./chart { faint }
 import ./game { Game, Move, Warmth }
+import ./menu
 import ./notebook
 import ./ronchi
 import ./shape { Rings, ring_count }
-import ./stroke { Stroke }
-
-pub const strokes_row = chart.height + 4
-pub const advice_row = strokes_row + Stroke.all.size + 1
 
 // The marks say the same as the colors, for terminals and eyes that can't tell those apart.
 table warmth_look(warmth: Warmth) -> (Str, Style) {
@@ -20,7 +17,7 @@ table warmth_look(warmth: Warmth) -> (Str, Style) {
 pub fn draw(edit frame: Frame, current: Game, penciled: [Move]) {
   // Both pictures are of the latest test, so a warm one misleads in them too.
   claim chart.draw_bars called and ronchi.draw called
-  claim before chart.draw_bars(_, _, heights, _) { heights == current.readings() }
+  claim before chart.draw_bars(_, heights, _) { heights == current.readings() }
   claim before ronchi.draw(_, _, heights, _) { heights == current.readings() }
 
   // The helpers get what the player knows and not the game, which keeps `keeps_secret` easy to
@@ -32,10 +29,9 @@ pub fn draw(edit frame: Frame, current: Game, penciled: [Move]) {
     current.is_cold(),
     current.last_cold.readings,
   )
-  draw_strokes(edit frame, strokes_row)
-  notebook.draw(edit frame, chart.side_column, strokes_row + 2, current.played, penciled)
+  notebook.draw(edit frame, chart.side_column, menu.top + 2, current.played, penciled)
   advice = notebook.advice(current.played.size, current.is_cold(), current.readings())
-  frame.put(0, advice_row, advice, Style { italic: true })
+  menu.draw(edit frame, advice)
 }
 
 fn draw_test(
@@ -46,7 +42,7 @@ fn draw_test(
   last_cold_readings: Rings,
 ) {
   looks = shape.by_ring(ring => warmth_look(warmth[ring]))
-  chart.draw_bars(edit frame, 0, readings, shape.by_ring(ring => looks[ring].1))
+  chart.draw_bars(edit frame, readings, shape.by_ring(ring => looks[ring].1))
   ronchi.draw(edit frame, chart.side_column, readings, Style {
     color: if is_cold { :cyan } else { :yellow },
   })
@@ -64,21 +60,6 @@ fn draw_test(
   frame.put(0, chart.height + 1, "Heat", Style {})
   for ring, (mark, style) in looks {
     chart.draw_cell(edit frame, chart.height + 1, ring, mark, style)
-  }
-}
-
-pub fn draw_strokes(edit frame: Frame, top: Int) {
-  for index, offered in Stroke.all {
-    row = top + index
-    frame.put(0, row, "{offered.key}", Style { color: :green, bold: true })
-    frame.put(2, row, offered.title, Style {})
-    for ring, units in offered.wear {
-      if units == 0 {
-        chart.draw_cell(edit frame, row, ring, "·", faint)
-      } else {
-        chart.draw_cell(edit frame, row, ring, "-{units}", Style {})
-      }
-    }
   }
 }
 
