@@ -75,8 +75,7 @@ pub fn Game.new(number: MirrorNumber) -> Game {
   var luck = random.new(number)
   starting_surface = blank.surface(edit luck)
   mirror = Mirror(starting_surface)
-  last_cold = ColdTest { turn: 0, readings: mirror.readings() }
-  Game { number, last_cold, mirror, starting_surface, luck }
+  Game { number, last_cold: cold_test(mirror, 0), mirror, starting_surface, luck }
 }
 
 pub fn Game.readings(self) -> Rings {
@@ -142,7 +141,7 @@ pub fn Game.play(edit self, move: Move) {
 
   // No move puts glass back, and only a stroke takes it off.
   claim every ring in 0..ring_count { @mirror.surface[ring] <= (old @mirror.surface)[ring] }
-  claim if move is not :polish(_) { @mirror.surface == old @mirror.surface }
+  claim if move is :rest { @mirror.surface == old @mirror.surface }
   claim if move is :polish(chosen) and (old self).is_cold() and not old @is_finished {
     every ring in 0..ring_count {
       @mirror.surface[ring] == (old @mirror.surface)[ring] - chosen.wear[ring]
@@ -176,7 +175,7 @@ pub fn Game.play(edit self, move: Move) {
   // The last cold test learns nothing from a warm mirror.
   claim if not @is_cold() { @last_cold == old @last_cold }
 
-  // A move takes one turn, and only the last turn's ends the game.
+  // A move takes one turn, and only the twelfth ends the game.
   claim if old @is_finished {
     identical(self, old self)
   } else {
@@ -187,20 +186,25 @@ pub fn Game.play(edit self, move: Move) {
   claim if not old @is_finished { @played == old @played + [move] }
 
   if @is_finished { return }
+  @played.push(move)
   match move {
     :polish(chosen) => @grips.push(@mirror.polish(chosen, Grip.all[@luck.below(Grip.all.size)]))
     :rest => @mirror.rest()
   }
 
-  @played.push(move)
   @is_finished = @played.size == turn_count
   if @played.size % turns_per_evening == 0 { @mirror.rest_overnight() }
+  if @mirror.is_cold() { @last_cold = cold_test(@mirror, @played.size) }
+}
 
-  // This is why the test can't overflow. Without it, that proof takes a long search.
-  prove every ring in 0..ring_count { -84 <= @mirror.surface[ring] <= 40 }
-  if @mirror.is_cold() {
-    @last_cold = ColdTest { turn: @played.size, readings: @mirror.readings() }
-  }
+fn cold_test(glass: Mirror, turn: Size) -> ColdTest {
+  // This is why the test can't overflow.
+  proved require glass.is_cold()
+    and every ring in 0..ring_count { -84 <= glass.surface[ring] <= 40 }
+
+  claim never panics
+
+  ColdTest { turn, readings: glass.readings() }
 }
 
 pub fn Game.finish(edit self) {

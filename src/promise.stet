@@ -39,6 +39,8 @@ pub fn keeps_its_word(number: MirrorNumber, played: [Move], penciled: [Move]) ->
       game.latest_grip(current)
     }
 
+    // The real game's move is one of the ways that the range allows for.
+    prove ways.is_step(before, move, turn, grip, after) by { cases move }
     proof stays_on_track(before, after, moves, when_read.last_cold, turn, grip)
     if turn < played.size { when_read = current }
     if turn < played.size and current.is_cold() {

@@ -3,7 +3,7 @@ import ./game { MirrorNumber }
 import ./player { MoveKeys, keys_for, run, screen_after }
 import ./screen_text { crop, expect_bars_and_bands, figures, heights }
 import ./state { App, resume }
-import ./stroke
+import ./stroke { Stroke }
 
 fn advice_on(screen: Str) -> Text { screen.lines()[22].trim() }
 
@@ -23,7 +23,7 @@ test "a stroke leaves a warm test, with the last cold one below it" {
 }
 
 test "cooling shows that a stroke took off just what its row said" {
-  offered = each(stroke.Stroke.all)
+  offered = each(Stroke.all)
   before =
     figures(screen_after(""), "Reading").words().map(word => word.to_int() else panic("no reading"))
   wear = figures(screen_after(""), "{offered.key} {offered.title}")
@@ -124,7 +124,7 @@ test "before an evening's last turn, the advice is about the night, even on a wa
 }
 
 test "the advice calls a mirror level only once a cold test has shown it" {
-  app = resume(game.starting_with(stroke.Stroke.wide_circles.wear))
+  app = resume(game.starting_with(Stroke.wide_circles.wear))
   expect not run("3", app).screen().contains("Dead level")
   expect run("3c", app).screen().contains("Dead level")
 }
