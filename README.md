@@ -1,8 +1,9 @@
 # One More Polishing Session
 
-Your homemade telescope mirror is nearly right, and the star party is three evenings away. After
-each test you choose a polishing stroke, let the mirror cool, or declare it finished. Glass only
-comes off, and a warm mirror gives misleading readings.
+This is a game for the terminal, about finishing a homemade telescope mirror. Yours is nearly right,
+and the star party is three evenings away. After each test you choose a polishing stroke, let the
+mirror cool, or declare it finished. Glass only comes off, and a warm mirror gives misleading
+readings. At the end you see the mirror's true shape, its score out of 100, and its view of Saturn.
 
 ```text
  One More Polishing Session  mirror 1             Evening 1 of 3, 10 turns left
@@ -32,11 +33,26 @@ comes off, and a warm mirror gives misleading readings.
 ```
 
 ## Running it
-It needs a terminal of at least 80 by 24, with a font that has block and Braille characters.
+You need Stet to build the game. To play it, you need a terminal of at least 80 by 24, with a font
+that has block and Braille characters.
 
     stet build
     tmp/main              # a random mirror
     tmp/main --mirror 1   # the same mirror, and the same luck, every time
+
+## Playing
+You start in the workshop, which is the screen above. Its chart shows how far each of seven rings
+stands above the ideal curve, counting from the lowest. You have three evenings of four turns to get
+them level.
+
+A stroke on a cold mirror takes off exactly what its row shows. It also warms the glass. A warm ring
+swells, so it reads high beside the cooler ones. Readings count from the lowest ring, so if that one
+swells, the other figures can be too low.
+
+A stroke on a warm mirror is a gamble, since it may cut deep and take off half more, or cut light
+and take off half less. A rest to let it cool takes a turn, but the nights are free: each evening
+starts with a cold test, whatever you did last. If you always wait you'll run out of turns, and if you
+believe a warm test you'll dig a hole.
 
 | Key | What it does |
 |-|-|
@@ -53,24 +69,18 @@ It needs a terminal of at least 80 by 24, with a font that has block and Braille
 If the game is unfinished, and has a turn played or a move penciled, q asks first. Then y quits, and n
 or Escape goes back to the workshop or the plan. While the terminal is too small, q doesn't ask.
 
-A key that's pressed with Alt does nothing, so long as its bytes arrive together. A terminal sends it
-as Escape and then that key, and keys such as Delete begin with Escape too. So after an Escape, the
-game waits 50 ms for more. If a slow link splits a key by longer than that, it can look like Escape
-and then others, which can close the plan or a dialog, and play a turn. For Alt with Escape, or with a
-key such as Delete, any split can do that. And a key that follows Escape within 50 ms may be taken for
-one with Alt, so that neither does anything.
+## A short game
+Run `tmp/main --mirror 1`. The first test reads 8 12 9 10 16 9 0. Then press these keys, one at a time.
 
-## Playing
-The chart shows how far each of seven rings stands above the ideal curve, counting from the lowest.
-Get them level. You have three evenings of four turns.
+| Keys | What you do | The screen then shows |
+|-|-|-|
+| `1 4` | Rub the center, and gamble on a stroke at the tallest ring. | `WARM TEST` |
+| `c 2` | Let it cool, and end the evening with tight circles. | `Reading 3 6 7 9 12 7 0` |
+| `4 c 3 c` | Make two more strokes, with a rest after each. | `Reading 3 6 5 4 7 5 0` |
+| `2 4 7` | Hurry through three strokes on the last evening. | `1 turn left` |
+| `f y` | Declare it finished. | `Score 98 of 100` |
 
-A stroke on a cold mirror takes off exactly what its row shows. It also warms the glass. A warm ring
-swells, so it reads high beside the cooler ones. Readings count from the lowest ring, so if that one
-swells, the other figures can be too low.
-
-A stroke on a warm mirror is a gamble, since it may take off half more or half less. Cooling takes a
-turn, but the nights are free: each evening starts with a cold test, whatever you did last. If you
-always wait you'll run out of turns, and if you believe a warm test you'll dig a hole.
+Only the edge is out, by one unit. Press r to try for 100, or q to quit.
 
 ## Planning on paper
 The plan does the sums, and leaves you the choices. It costs nothing, and knows only what you've been
@@ -137,100 +147,57 @@ any evening.
 The star party gives the true peak to valley above the score, and what it was at the start. Those are
 the largest figures of "True height" and of "At the start".
 
+## Alt keys and slow links
+A key that's pressed with Alt does nothing, so long as its bytes arrive together. A terminal sends it
+as Escape and then that key, and keys such as Delete begin with Escape too. So after an Escape, the
+game waits 50 ms for more. If a slow link splits a key by longer than that, it can look like Escape
+and then others, which can close the plan or a dialog, and play a turn. For Alt with Escape, or with a
+key such as Delete, any split can do that. And a key that follows Escape within 50 ms may be taken for
+one with Alt, so that neither does anything.
+
 ## What's proved
-These are proofs about the game's moves and numbers. That each key makes the right move, and that the
-screen shows the right numbers, is only tested.
+`stet prove --thorough` proves these of the game's moves and numbers, for every game. NOTES.md has the
+exact rules for cuts, heat and the score.
 
-### The mirror
-- No move adds glass to any ring. A stroke on a cold mirror takes off exactly its listed wear, and
-  one on a warm mirror takes off that, or half more, or half less, with the half rounded down.
-- Cooling, by choice or overnight, never changes the true shape, and nor does finishing.
-- Every stroke adds heat, by the amounts in NOTES.md. A rest leaves a sixth of it, and each evening
-  starts cold.
-- A test adds each ring's swelling to its height, and then counts from the lowest. The readings have
-  the true shape if the mirror is cold, and never if it's warm. A ring counts as warm from a
-  swelling of 1, and as hot from 4.
-- Beside a ring with a weaker heat mark, a ring with a stronger one always reads higher than it truly
-  stands.
-- The last cold test is brought up to date whenever the mirror is cold, and never while it's warm.
-- For every mirror that's dealt, there are eight strokes that make it perfect if they all cut
-  steadily. That doesn't promise a score of 100, since twelve turns are too few to make all eight on
-  a cold mirror.
-
-### Turns, finishing and the score
-- A stroke or a rest takes one turn, and is recorded as it was made. The game ends only at the twelfth
-  turn, or when you finish, and after that no move changes anything.
-- The finishing dialog has a peak to valley just when the mirror is cold, and it's the true one.
-- Any key in that dialog either ends the game or leaves it just as it was, and none changes the plan.
-  Which keys end it is only tested. So is that y finishes the mirror as it stands, with the peak to
-  valley that you were told.
-- Being asked about quitting is free. Neither q nor the keys of its dialog change the mirror, its heat,
-  your turns, your luck or your plan. That the dialog holds back the other keys is only tested.
- in NOTES.md. Lowering every ring equally doesn't change it, and only a
-  level mirror scores 100.
-- The final profile and score are those of the true shape, and the starting ones are those of the
-  mirror that was dealt.
-
-### The plan
-- Planning is free. No key that the game reads on paper changes the mirror, its heat, your turns or
-  your luck. That one press is read as one key is only tested, and has the limit in "Running it".
-- The paper keeps its word. On any mirror, after any turns, if you play the penciled moves then the
-  true peak to valley is within the plan's range. If no stroke was marked, the true shape is "Would
-  leave".
-- "By my count", "Would leave" and the peak to valley are worked out as "Planning on paper" says.
-- There's a range just when a stroke is marked. Starting from the last cold test, some way that the
-  moves could go gives each end, and none goes beyond them. Along each way, a stroke cuts light or deep
-  only if the mirror is warm for it. Your own mirror's luck needn't give either end.
-- Penciling adds a move after the others, if a turn is free. Playing a turn uses up the first
-  penciled move, and keeps the rest in order.
-
-### What you're shown
-- The game gives out the final profile and score only once it has ended.
-- The workshop shows no more than a test would. Two unfinished games with the same turns, readings,
-  heat marks, last cold test and penciled moves are drawn just the same, whatever their true shapes.
-  So are the finishing dialog's lines on the peak to valley, the turns and the penciled moves.
-- The paper knows no more than you do. Two games with the same turns, last cold test and penciled
-  moves, which were last cold at the same turn, have their plans drawn just the same.
-- Each picture is given the right numbers. The workshop's bars and bands get the latest readings, and
-  the plan's bars get "Would leave". The star party's bars and bands get the final profile, and
-  Saturn gets the final score.
-
-The proofs that nothing is given away leave out the heading, the list of keys and the rest of the
-dialogs.
-
-### Crashes, and other checks
-Making a move and taking a test are proved never to crash. That dealing, scoring, planning and drawing
-don't crash is only tested.
-
-That a new mirror scores 30 or less is checked each time that one is dealt. The build refuses a
-screen that calls the scoring function for itself.
+- **Glass only comes off.** A stroke on a cold mirror takes off exactly its listed wear, and one on a
+  warm mirror takes off that, or half more, or half less. Cooling and finishing leave the shape alone.
+- **Only heat misleads.** Heat builds up and fades as NOTES.md says, and each evening starts cold. A
+  test has the true shape if the mirror is cold, and never if it's warm. Beside a ring with a weaker
+  heat mark, one with a stronger mark reads higher than it truly stands.
+- **The score measures shape alone.** It's worked out from the true shape, by the formula in NOTES.md.
+  Lowering every ring equally doesn't change it, and only a level mirror scores 100.
+- **Eight steady strokes can make any new mirror perfect.** That doesn't promise a score of 100, since
+  there isn't time to make all eight on a cold mirror.
+- **You get twelve turns,** unless you finish sooner. After the end, no move changes the game.
+- **Planning and asking are free.** No key that the game reads on paper changes the mirror, its heat,
+  your turns or your luck. Nor do q and the quitting dialog's own keys, which also leave the plan alone.
+  The same goes for the finishing dialog's own keys, unless they end the game.
+- **The paper keeps its word.** If you play the penciled moves, the true peak to valley is within the
+  plan's range. If no stroke was marked, the true shape is "Would leave". Starting from the last cold
+  test, some way that the moves could go gives each end of the range, though your own luck needn't.
+- **The finishing dialog's peak to valley is the true one,** and there is one just when the mirror is
+  cold.
+- **You're shown no more than you could know.** The final profile and score are given out only at the
+  end. The workshop and the finishing dialog's figures depend only on your moves, the readings, the
+  heat marks and the last cold test. The plan depends only on your moves and the last cold test.
+- **Making a move and taking a test never crash.**
 
 ## What's only tested
-- That the heading, the list of keys and the rest of the dialogs give nothing away. Generated games
-  are compared with others that test alike and differ in all that's hidden.
-- That the figures, heat marks, scores and advice on the screen are the game's, and that the pictures
-  match the figures. Four whole screens are compared with the files in src/screens.
-- That the plan's screen shows its sums, turns and marks, and that the notes show the penciled moves.
-- That the finishing dialog shows in full, and agrees with the heading, the plan and the star party.
-  That the star party's peaks to valley are the largest figures of its two rows.
-- That a stroke is marked only if the mirror really could be warm. Every evening that could be planned
-  is compared with a model that tries all the ways that its strokes could cut.
-- That the game itself, with some luck, reaches each end of the range. Every first evening of mirror 1,
-  and generated plans, are played on from the last cold test with every luck.
-- That the words promise no more than is proved about which way a warm test errs. The screens of
-  generated games, and the guide above, may say "high" or "low" only in a few listed phrases.
-- That all of the help shows at 80 by 24, and that the sample screens above are the game's.
-- What the pictures look like, and that only a level profile has straight bands.
-- What each key does, and the exit codes. That includes that opening the plan changes nothing, that
-  opening the finishing dialog and backing out is free, and that a dialog holds back the
-  workshop's keys.
-- That q asks just when there's something to lose and room to ask, and that of the game's keys only y
-  then quits.
-- That a key with Alt does nothing. Every ASCII key and ten longer ones are sent with Alt, as a
-  terminal's bytes, on every screen and in every dialog.
-- That the roughest mirrors that a game could end with can be scored.
-- That a warm stroke's three outcomes are equally likely, and that careful play scores better.
-- That dealing finds a mirror, and doesn't go on passing them over.
+`stet test --thorough --scripts` tries these on chosen and generated games.
+
+- Each key does what this guide says, a dialog holds back the other keys, and a key with Alt does
+  nothing. The exit codes are those in NOTES.md.
+- The screens show the game's own figures, marks and advice, and the pictures match the figures. The
+  finishing dialog agrees with the star party, and everything fits in 80 by 24.
+- The heading, the list of keys and the rest of the dialogs give nothing away. No wording promises
+  more than is proved about which way a warm test errs.
+- A stroke is marked as a gamble only if the mirror really could be warm, and the game itself, with
+  some luck, reaches each end of the range.
+- A warm stroke's three outcomes are equally likely, and careful play scores better.
+- Dealing finds a mirror, and dealing, scoring, planning and drawing don't crash.
+- The two screens and the short game above are the game's own.
+
+That a new mirror scores 30 or less is checked each time that one is dealt.
 
 It's neither proved nor tested that a score of 100 is usually within reach. A search of the first
 100,000 mirrors found that it is on all but about one in 130, where the best is 98.

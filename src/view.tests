@@ -2,7 +2,7 @@
 import extra/tui { Frame }
 import ./game { MirrorNumber }
 import ./player { FourDigits, MoveKeys, appearance, keys_for, pick_keys, run, screen_after }
-import ./screen_text { heights }
+import ./screen_text { figures, heights }
 import ./state { resume }
 
 const cold_screen: Str = embed "screens/cold.txt"
@@ -146,4 +146,17 @@ test "README.md's guide shows real screens, and promises no more than a screen m
   expect guide.contains("```text\n{screen_after("14").trim_end()}\n```")
   expect guide.contains("```text\n{screen_after("14c224p3c7").trim_end()}\n```")
   expect unfair_promises(guide) == []
+}
+
+test "README.md's short game runs as shown" {
+  expect readme.contains("The first test reads {figures(screen_after(""), "Reading")}.")
+
+  var playing = run("", App(1))
+  for row in readme.lines().filter(line => line.starts_with("| `")) {
+    [_, keys, _, shown, _] = row.split('`').list() else panic("a row has its keys and some text")
+    playing.press(keys.replace(" ", ""))
+    expect playing.screen().words().list().join(" ").contains(shown)
+  }
+
+  expect figures(playing.screen(), "True height") == "0 0 0 0 0 0 1"
 }
