@@ -11,9 +11,9 @@
    exact curve scores 100.
 5. I get all my turns and no more, and once the mirror is finished nothing changes it.
 6. I don't see the true profile or its score until I've finished. Until then, no screen shows more
-   than a test would, or than I could work out from what I've been shown. Two games with the same
-   moves, played and penciled, and the same last cold test, taken at the same turn, show the same
-   plan. It shows no score, and suggests no move.
+   than a test would, except that the plan does sums that I could do myself. So two games with the
+   same moves, played and penciled, and the same last cold test, taken at the same turn, show the
+   same plan. It shows no score, and suggests no move.
 7. Every mirror that I'm handed needs work, and eight steady strokes can make it perfect.
 8. Planning and asking are free. Nothing done on paper changes the mirror, its heat, my turns or my
    luck. If I'm asked about finishing or quitting and back out, those and my plan are as they were.
@@ -43,8 +43,8 @@
   which a rest that's been played would have cooled the mirror. It's given even if its ends are equal.
 - With no turn free, penciling does nothing. Rubbing out never touches a played turn.
 - Backspace acts alike whether the terminal sends it as 7f or as Ctrl-H, and it's listed once.
-- A retry or a new mirror starts with nothing penciled. At the star party and in a dialog, p and
-  Enter do nothing.
+- A retry has the same luck. It starts with nothing penciled, as a new mirror does.
+- At the star party and in a dialog, p and Enter do nothing.
 - Mirrors are numbered 0 to 4294967295, and a random one is 1 to 9999. The next mirror has the next
   number, and the one after the last is 0.
 - While the terminal is smaller than 80 by 24, the game waits, and no key plays a turn or answers a
